@@ -1,0 +1,99 @@
+// Turns the weight of each calendar year into the periods that the page reports.
+
+pub const max_weight = 1_000_000_000
+
+// How likely a year is, compared with the others in its list. Zero rules the year out.
+pub type Weight = Int where 0 <= it <= max_weight
+
+// The weight of each year. A year's position in the list is its number, so AD 1300 is at 1300.
+pub type Weights = List<Weight>
+
+// A run of whole years, which includes both of its ends.
+pub data Period { first: Int, last: Int } where first <= last
+
+// The likely years hold at least this much of all the weight.
+pub const likely_percent = 95
+
+pub fn Period.has(self, year: Int) -> Bool { @first <= year <= @last }
+
+pub fn Period.length(self) -> Int { @last - @first + 1 }
+
+pub fn allows(weights: [Weight], year: Int) -> Bool {
+  0 <= year < weights.size and weights[year] > 0
+}
+
+pub spec fn covers(periods: [Period], year: Int) -> Bool {
+  any period in periods { period.first <= year <= period.last }
+}
+
+// The periods run from earliest to latest, with at least a year between any two.
+pub spec fn are_separate(periods: [Period]) -> Bool {
+  every later in 0..periods.size {
+    every earlier in 0..later { periods[earlier].last + 1 < periods[later].first }
+  }
+}
+
+// Gathers the years that have any weight into periods.
+pub fn periods_of(weights: [Weight]) -> List<Period> {
+  claim every year: Int { covers(result, year) == allows(weights, year) }
+  claim are_separate(result)
+
+  var periods = List<Period>()
+  for year, weight in weights {
+    if weight == 0 { continue }
+    if periods.last() is some(latest) and latest.last == year - 1 {
+      periods[periods.size - 1] = Period { first: latest.first, last: year }
+    } else {
+      periods.push(Period { first: year, last: year })
+    }
+  }
+
+  periods
+}
+
+// The total weight of the years that weigh at least `least` each.
+pub fn weight_from(weights: [Weight], least: Int) -> Int {
+  weights.sum(weight => if weight >= least { Int(weight) } else { 0 })
+}
+
+// Whether the years that weigh at least `least` hold 95% of the weight between them.
+pub spec fn is_enough(weights: [Weight], least: Int) -> Bool {
+  100 * weight_from(weights, least) >= 95 * weight_from(weights, 1)
+}
+
+// The least that a likely year weighs. It's set as high as it can be, so that the likely years are
+// the fewest that hold 95% of the weight, except that years which tie are kept or dropped together.
+pub fn likely_cutoff(weights: [Weight]) -> Int {
+  claim result >= 1 and is_enough(weights, result)
+  claim result == max_weight or not is_enough(weights, result + 1)
+
+  needed = likely_percent * weight_from(weights, 1)
+  var low = 1, high = max_weight
+  while low < high {
+    middle = (low + high + 1) / 2
+    if 100 * weight_from(weights, middle) >= needed { low = middle } else { high = middle - 1 }
+  }
+
+  low
+}
+
+// Rules out every year but the likely ones.
+pub fn keep_likely(weights: [Weight]) -> Weights {
+  claim result.size == weights.size
+  claim every year in 0..weights.size {
+    result[year] == if weights[year] >= likely_cutoff(weights) { weights[year] } else { 0 }
+  }
+
+  cutoff = likely_cutoff(weights)
+  weights.map(weight => if weight >= cutoff { weight } else { 0 })
+}
+
+// The unlikely years between each period and the next.
+pub fn gaps_between(periods: [Period]) -> List<Period> {
+  var gaps = List<Period>()
+  for at in 1..periods.size {
+    gaps.push(Period { first: periods[at - 1].last + 1, last: periods[at].first - 1 })
+  }
+
+  gaps
+}
