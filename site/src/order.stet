@@ -99,7 +99,7 @@ pub spec fn ends_are_in_order(layers: [Weights]) -> Bool {
   }
 }
 
-spec fn starts_no_later(lower: [Weight], upper: [Weight]) -> Bool {
+pub spec fn starts_no_later(lower: [Weight], upper: [Weight]) -> Bool {
   every year: Int {
     if allows(upper, year) {
       any earlier: Int { earlier <= year and allows(lower, earlier) }
@@ -107,7 +107,7 @@ spec fn starts_no_later(lower: [Weight], upper: [Weight]) -> Bool {
   }
 }
 
-spec fn ends_no_later(lower: [Weight], upper: [Weight]) -> Bool {
+pub spec fn ends_no_later(lower: [Weight], upper: [Weight]) -> Bool {
   every year: Int {
     if allows(lower, year) {
       any later: Int { later >= year and allows(upper, later) }
@@ -125,6 +125,11 @@ pub fn trim(layers: [Weights]) -> List<Weights>? {
   }
 
   claim if result is some(trimmed) { ends_are_in_order(trimmed) }
+  claim if result is some(trimmed) {
+    every weights in trimmed {
+      any year: Int { allows(weights, year) }
+    }
+  }
 
   earliest = try earliest_history(layers)
   latest = latest_history(layers, earliest)
