@@ -1,0 +1,74 @@
+// The calibration chart. A measurement lies across the curve, and its years pile up below.
+import icons { Icon }
+import ../rules/calibration { Estimate, Measurement }
+import ../rules/curve { Curve }
+import ../rules/periods { Period }
+import ./shapes { Axis }
+import ./timeline
+import ./words
+
+const years = Axis { low: curve.first_year, high: curve.last_year, tick: 100 }
+const ages = Axis { low: 100, high: 1250, tick: 200 }
+const whole_curve = Period { first: curve.first_year, last: curve.last_year }
+const bell_width = 55.0
+
+pub view Chart(measurement: Measurement, against: Curve, estimate: Estimate) {
+  <div class="chart">
+    <p class="age-title">"Radiocarbon age from the lab, in years"</p>
+    <div class="field">
+      for age in ages.ticks() {
+        <span class="age-label" aria-hidden="true" style.bottom="{ages.percent(age)}%">
+          "{age}"
+        </span>
+      }
+      <Plot measurement={measurement} against={against} periods={estimate.periods}/>
+      <div class="handle" style.bottom="{ages.percent(measurement.age)}%">
+        <span><Icon name={icons.chevrons_up_down}/>{words.reading(measurement)}</span>
+      </div>
+    </div>
+    <timeline.Strip years={years}>
+      for i, period in estimate.periods key i {
+        <rect class="beam" x={period.first} width={period.length() - 1} y="-200" height="200"/>
+      }
+      <timeline.Hills estimate={estimate}/>
+    </timeline.Strip>
+    <timeline.YearLabels years={years}/>
+    <p class="year-title">"Calendar year, AD. The higher the hill, the likelier the year."</p>
+  </div>
+}
+
+view Plot(measurement: Measurement, against: Curve, periods: [Period]) {
+  <svg
+    viewBox="{years.low} {-ages.high} {years.span()} {ages.span()}"
+    preserveAspectRatio="none"
+    role="img"
+    aria-label="A measurement of {words.reading(measurement)} lying across the {against.name} curve"
+  >
+    for age in ages.ticks() {
+      <line class="rule" x1={years.low} x2={years.high} y1={-age} y2={-age}/>
+    }
+    for year in years.ticks() {
+      <line class="rule" x1={year} x2={year} y1={-ages.high} y2={-ages.low}/>
+    }
+    for i, period in periods key i {
+      <path class="beam" d={shapes.under_stretch(against, period)}/>
+    }
+    <Band measurement={measurement}/>
+    <path class="curve" d={shapes.stretch(against, whole_curve)}/>
+    for i, period in periods key i { <path class="match" d={shapes.stretch(against, period)}/> }
+  </svg>
+}
+
+// The band reaches two standard errors to each side.
+view Band(measurement: Measurement) {
+  <g class="band">
+    <rect
+      x={years.low}
+      width={years.span()}
+      y={-(measurement.age + 2 * measurement.error)}
+      height={4 * measurement.error}
+    />
+    <path d={shapes.bell(measurement, years.low, bell_width)}/>
+    <line x1={years.low} x2={years.high} y1={-measurement.age} y2={-measurement.age}/>
+  </g>
+}

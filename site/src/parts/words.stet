@@ -1,0 +1,18 @@
+// How years, chances and measurements are written.
+import ../rules/calibration { Measurement }
+import ../rules/periods { Period }
+
+pub fn years(period: Period) -> Text {
+  if period.first == period.last { "{period.first}" } else { "{period.first}–{period.last}" }
+}
+
+// A period that's reported always has some chance, so it's never shown as 0%.
+pub fn chance(percent: Int) -> Text {
+  if percent == 0 { "under 1%" } else { "{percent}%" }
+}
+
+pub fn reading(measurement: Measurement) -> Text { "{measurement.age} ± {measurement.error}" }
+
+expect years(Period { first: 1300, last: 1310 }) == "1300–1310"
+expect years(Period { first: 1300, last: 1300 }) == "1300"
+expect chance(0) == "under 1%" and chance(1) == "1%"

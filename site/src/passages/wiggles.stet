@@ -1,0 +1,91 @@
+// The first passage, in which one measurement spreads into several periods.
+import ../parts/chart { Chart }
+import ../parts/period_list { PeriodList }
+import ../parts/slider { Limits, Slider }
+import ../rules/calibration { Estimate, Measurement }
+import ../rules/curve { Curve }
+
+// Within these limits, no possible year falls off either end of the curve.
+const age_limits = Limits { least: 310, most: 990 }
+const error_limits = Limits { least: 10, most: 50 }
+
+table Place | title: Str       | age: Int {
+  wiggle    | "A wiggle"       | 630
+  slope     | "A steep slope"  | 440
+  flat      | "A flat stretch" | 910
+}
+
+var age = Place.wiggle.age
+var error = 20
+var is_straight = false
+
+live measurement = Measurement { age: @age, error: @error }
+live against = if @is_straight { Curve.straight } else { Curve.wiggly }
+live estimate = calibration.calibrate(@measurement, against: @against)
+
+fn summary(estimate: Estimate) -> Text {
+  count = estimate.periods.size
+  if count == 1 {
+    return "One likely period, {estimate.year_count()} years long"
+  }
+
+  "{count} separate periods, {estimate.year_count()} likely years in all"
+}
+
+pub view Passage() {
+  <section id="wiggles" class="passage">
+    <div class="story">
+      <h2><small>"1 · The curve"</small>"One measurement, several answers"</h2>
+      <p>
+        "Someone cracked a candlenut and tossed its shell in the fire. A lab can measure how much of its radiocarbon has faded since. But the air held more in some years than in others, so that result has to be matched against a wiggly curve."
+      </p>
+      <p class="prompt">
+        "Drag the orange band up and down. Wherever it meets the curve, those years are possible."
+      </p>
+    </div>
+    <Controls/>
+    <figure>
+      <Chart measurement={@measurement} against={@against} estimate={@estimate}/>
+      <figcaption>
+        <h3 role="status">{summary(@estimate)}</h3>
+        <PeriodList estimate={@estimate}/>
+      </figcaption>
+    </figure>
+  </section>
+}
+
+view Controls() {
+  <div class="controls">
+    <Slider
+      label="Lab result"
+      shown="{@age} radiocarbon years"
+      limits={age_limits}
+      amount={@age}
+      on.slide={@age = value}
+    />
+    <Slider
+      label="Lab’s uncertainty"
+      shown="± {@error} years"
+      limits={error_limits}
+      amount={@error}
+      on.slide={@error = value}
+    />
+    <div class="choices" role="group" aria-label="Places on the curve">
+      for place in Place.all {
+        <button
+          aria-pressed={@age == place.age and not @is_straight}
+          on.click={
+            @age = place.age
+            @is_straight = false
+          }
+        >
+          {place.title}
+        </button>
+      }
+    </div>
+    <label>
+      <input type="checkbox" role="switch" checked={edit @is_straight}/>
+      "Imagine a curve with no wiggles"
+    </label>
+  </div>
+}

@@ -1,0 +1,54 @@
+import test_tabs { BrowserTab, css, open_tab }
+
+fn listed(tab: BrowserTab) -> List<Text> { tab.texts(css("#wiggles .period > *, #wiggles .gap")) }
+
+fn bars(tab: BrowserTab) -> List<Text> {
+  List.filled_by(tab.count(css("#wiggles .bar")), at => {
+    bar = css("#wiggles .bar:nth-of-type({at + 1})")
+    "{tab.attribute(bar, "x") else ""}+{tab.attribute(bar, "width") else ""}"
+  })
+}
+
+test "the page opens on three periods, with the gaps between them" with test_tabs {
+  tab = open_tab("/")
+  expect tab.is_visible("3 separate periods, 69 likely years in all")
+  expect listed(tab) == [
+    "AD 1277–1298", "30% chance", "29 unlikely years", "AD 1328–1352", "34% chance",
+    "31 unlikely years", "AD 1384–1405", "31% chance",
+  ]
+  expect bars(tab) == ["1277+22", "1328+25", "1384+22"]
+}
+
+test "each place on the curve gives what its name suggests" with test_tabs {
+  tab = open_tab("/")
+  tab.click("A steep slope")
+  expect listed(tab) == ["AD 1433–1460", "96% chance"] and bars(tab) == ["1433+28"]
+  tab.click("A flat stretch")
+  expect tab.is_visible("One likely period, 156 years long")
+  expect tab.value("Lab result") == "910"
+}
+
+test "the sliders move the band and change its width" with test_tabs {
+  tab = open_tab("/")
+  tab.type("Lab’s uncertainty", "10")
+  expect bars(tab) == ["1281+13", "1333+15", "1388+14"]
+  tab.type("Lab result", "500")
+  band = css("#wiggles .band rect")
+  expect tab.attribute(band, "y") == "-520" and tab.attribute(band, "height") == "40"
+  expect tab.texts(css("#wiggles .handle")) == ["500 ± 10"]
+}
+
+test "without wiggles there's one period, until a place on the curve is chosen" with test_tabs {
+  tab = open_tab("/")
+  tab.click("Imagine a curve with no wiggles")
+  expect listed(tab) == ["AD 1278–1362", "95% chance"]
+  expect tab.attribute(css("#wiggles .curve"), "d")?.starts_with("M800,-1150.0 ") == true
+  tab.click("A wiggle")
+  expect not tab.is_checked("Imagine a curve with no wiggles") and bars(tab).size == 3
+}
+
+test "no setting runs off the curve" {
+  (extreme, shape) = (each(age_limits.least, age_limits.most), each(Curve.wiggly, Curve.straight))
+  weights = calibration.weigh_years(Measurement { age: extreme, error: error_limits.most }, shape)
+  expect weights[curve.first_year] == 0 and weights[curve.last_year] == 0
+}

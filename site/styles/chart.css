@@ -1,0 +1,49 @@
+/* The drawings stretch to fit, so their lines keep a width in pixels and their labels are HTML. */
+.chart svg *, .strip * { vector-effect: non-scaling-stroke }
+
+.chart { padding-inline: 2.4rem .5rem; user-select: none }
+.age-title, .year-title { margin: 0; font-size: .8rem; font-weight: 600 }
+.age-title { margin: 0 0 .4rem -2.4rem; color: var(--lab) }
+.year-title { text-align: center; color: var(--lagoon) }
+
+.field { position: relative; height: clamp(15rem, 38vh, 24rem) }
+.field > svg, .strip { display: block; width: 100%; height: 100% }
+.chart .strip { height: 5.5rem }
+
+.age-label, .year-labels span { position: absolute; font-size: .75rem; color: var(--soft-ink) }
+.age-label { right: calc(100% + .4rem); translate: 0 50% }
+.year-labels { position: relative; height: 1.35rem; border-top: 1px solid var(--soft-ink) }
+.year-labels span { top: .15rem; translate: -50% 0 }
+
+.rule { stroke: var(--hairline); stroke-opacity: .7 }
+.curve, .match { fill: none; stroke-linecap: round; stroke-linejoin: round }
+.curve { stroke: var(--ink); stroke-width: 2 }
+.match { stroke: var(--lagoon); stroke-width: 6 }
+.beam { fill: var(--lagoon); fill-opacity: .13 }
+
+.band rect { fill: var(--lab); fill-opacity: .16 }
+.band path { fill: var(--lab); fill-opacity: .8 }
+.band line { stroke: var(--lab); stroke-width: 1.5 }
+
+.handle { position: absolute; inset-inline: 0; display: flex; justify-content: end; align-items: center; height: 44px; translate: 0 50% }
+
+.handle > span {
+  display: flex;
+  align-items: center;
+  gap: .2rem;
+  padding: .3rem .7rem .3rem .45rem;
+  border-radius: 2rem;
+  background: var(--lab);
+  color: var(--sheet);
+  font-weight: 700;
+  font-variant-numeric: tabular-nums;
+  box-shadow: 0 2px 6px #0004;
+}
+
+.hills { fill: var(--lagoon) }
+.hills .possible { fill-opacity: .3 }
+.outline { fill: var(--soft-ink); fill-opacity: .1; stroke: var(--soft-ink); stroke-dasharray: 3 3 }
+
+@media (max-width: 34rem) {
+  .chart .year-labels span:nth-child(even) { display: none }
+}

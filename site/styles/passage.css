@@ -1,0 +1,63 @@
+/* A passage has its story and controls on the left, and its figure on the right. */
+.passage {
+  display: grid;
+  grid-template: "story figure" auto "controls figure" 1fr / 21.5rem minmax(0, 1fr);
+  gap: 1.1rem 2.75rem;
+  width: var(--page-width);
+  margin: auto;
+  padding-block: 2rem 4rem;
+}
+
+.passage + .passage { border-top: 1px solid var(--hairline); padding-top: 3.5rem }
+
+.story { grid-area: story; font-size: 1rem; line-height: 1.55 }
+.story h2 { margin: 0; font-size: 1.75rem; line-height: 1.15 }
+.story p { margin: .8rem 0 0 }
+.story .prompt { padding-left: .8rem; border-left: 3px solid var(--lab); font-weight: 600 }
+
+.story h2 small {
+  display: block;
+  margin-bottom: .4rem;
+  font: 700 .75rem var(--font-sans);
+  letter-spacing: .1em;
+  text-transform: uppercase;
+  color: var(--lagoon);
+}
+
+.controls { grid-area: controls; display: grid; gap: .9rem; align-content: start }
+.choices { display: flex; flex-wrap: wrap; gap: .4rem }
+.choices [aria-pressed="true"] { background: var(--ink); border-color: var(--ink); color: var(--sand) }
+
+.slider { grid-template-columns: 1fr auto; gap: .15rem .5rem }
+.slider b { color: var(--lab); font-variant-numeric: tabular-nums }
+.slider input { grid-column: 1 / -1; width: 100%; accent-color: var(--lab) }
+
+.passage figure {
+  grid-area: figure;
+  align-self: start;
+  margin: 0;
+  padding: 1.1rem 1.4rem 1.25rem;
+  border: 1px solid var(--hairline);
+  border-radius: 16px;
+  background: var(--sheet);
+  box-shadow: 0 14px 30px -22px light-dark(#6b5326, #000);
+}
+
+.passage figcaption { margin-top: .8rem; font-size: 1rem; color: inherit }
+.passage figcaption h3 { margin: 0; font-size: 1.25rem }
+
+.periods { display: flex; flex-wrap: wrap; align-items: center; gap: .4rem; margin: .5rem 0 0; padding: 0; list-style: none }
+.periods li { margin: 0; font-variant-numeric: tabular-nums }
+.period { display: grid; padding: .35rem .75rem; border-radius: 10px; background: color-mix(in srgb, var(--lagoon) 12%, transparent) }
+.period strong { color: var(--lagoon); font-size: 1.05rem }
+.period span { font-size: .85rem }
+.gap { width: 5.2rem; font-size: .75rem; line-height: 1.2; text-align: center; color: var(--soft-ink) }
+
+/* In one column, the controls go between a drawing and its caption. The caption changes height, and
+   would otherwise move a slider from under the finger. */
+@media (max-width: 60rem) {
+  .passage { display: flex; flex-direction: column; max-width: 44rem; padding-bottom: 2.5rem }
+  .passage figure { display: contents }
+  .controls { order: 1 }
+  .passage figcaption { order: 2; margin: 0 }
+}
