@@ -6,7 +6,8 @@
 .age-title { margin: 0 0 .4rem -2.4rem; color: var(--lab) }
 .year-title { text-align: center; color: var(--lagoon) }
 
-.field { position: relative; height: clamp(15rem, 38vh, 24rem) }
+.field { position: relative; height: clamp(15rem, 38vh, 24rem); cursor: ns-resize }
+.field.held, .field.held * { cursor: grabbing }
 .field > svg, .strip { display: block; width: 100%; height: 100% }
 .chart .strip { height: 5.5rem }
 
@@ -25,7 +26,18 @@
 .band path { fill: var(--lab); fill-opacity: .8 }
 .band line { stroke: var(--lab); stroke-width: 1.5 }
 
-.handle { position: absolute; inset-inline: 0; display: flex; justify-content: end; align-items: center; height: 44px; translate: 0 50% }
+/* A finger drags the band from here, and scrolls the page from anywhere else. */
+.handle {
+  position: absolute;
+  inset-inline: 0;
+  display: flex;
+  justify-content: end;
+  align-items: center;
+  height: 44px;
+  translate: 0 50%;
+  cursor: grab;
+  touch-action: none;
+}
 
 .handle > span {
   display: flex;

@@ -28,9 +28,10 @@
 .choices { display: flex; flex-wrap: wrap; gap: .4rem }
 .choices [aria-pressed="true"] { background: var(--ink); border-color: var(--ink); color: var(--sand) }
 
-.slider { grid-template-columns: 1fr auto; gap: .15rem .5rem }
+.slider { --primary: var(--lab); gap: .15rem }
+.slider span { display: flex; justify-content: space-between; gap: .5rem }
 .slider b { color: var(--lab); font-variant-numeric: tabular-nums }
-.slider input { grid-column: 1 / -1; width: 100%; accent-color: var(--lab) }
+.slider input { width: 100% }
 
 .passage figure {
   grid-area: figure;

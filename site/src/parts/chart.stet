@@ -3,6 +3,7 @@ import icons { Icon }
 import ../rules/calibration { Estimate, Measurement }
 import ../rules/curve { Curve }
 import ../rules/periods { Period }
+import ./drag_field { DragField }
 import ./shapes { Axis }
 import ./timeline
 import ./words
@@ -12,10 +13,11 @@ const ages = Axis { low: 100, high: 1250, tick: 200 }
 const whole_curve = Period { first: curve.first_year, last: curve.last_year }
 const bell_width = 55.0
 
-pub view Chart(measurement: Measurement, against: Curve, estimate: Estimate) {
+// `on.drag` is given the age that the band has been dragged to, which may be off the chart.
+pub view Chart(measurement: Measurement, against: Curve, estimate: Estimate, on.drag: Int) {
   <div class="chart">
     <p class="age-title">"Radiocarbon age from the lab, in years"</p>
-    <div class="field">
+    <DragField ages={ages} age={measurement.age} on.drag={on.drag(value)}>
       for age in ages.ticks() {
         <span class="age-label" aria-hidden="true" style.bottom="{ages.percent(age)}%">
           "{age}"
@@ -25,7 +27,7 @@ pub view Chart(measurement: Measurement, against: Curve, estimate: Estimate) {
       <div class="handle" style.bottom="{ages.percent(measurement.age)}%">
         <span><Icon name={icons.chevrons_up_down}/>{words.reading(measurement)}</span>
       </div>
-    </div>
+    </DragField>
     <timeline.Strip years={years}>
       for i, period in estimate.periods key i {
         <rect class="beam" x={period.first} width={period.length() - 1} y="-200" height="200"/>

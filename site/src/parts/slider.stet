@@ -5,8 +5,7 @@ pub fn Limits.clamp(self, value: Int) -> Int { value.clamp(@least, @most) }
 // `shown` is the value in words, with its unit.
 pub view Slider(label: Str, shown: Str, limits: Limits, amount: Int, on.slide: Int) {
   <label class="slider">
-    <span>{label}</span>
-    <b>{shown}</b>
+    <span>"{label} " <b>{shown}</b></span>
     <input
       type="range"
       aria-label={label}

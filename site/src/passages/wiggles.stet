@@ -45,7 +45,12 @@ pub view Passage() {
     </div>
     <Controls/>
     <figure>
-      <Chart measurement={@measurement} against={@against} estimate={@estimate}/>
+      <Chart
+        measurement={@measurement}
+        against={@against}
+        estimate={@estimate}
+        on.drag={@age = age_limits.clamp(value)}
+      />
       <figcaption>
         <h3 role="status">{summary(@estimate)}</h3>
         <PeriodList estimate={@estimate}/>
