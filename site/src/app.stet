@@ -1,3 +1,4 @@
+import ./passages/seawater
 import ./passages/wiggles
 
 view Page() {
@@ -11,5 +12,6 @@ view Page() {
   </header>
   <main>
     <wiggles.Passage/>
+    <seawater.Passage/>
   </main>
 }

@@ -52,6 +52,31 @@
   box-shadow: 0 2px 6px #0004;
 }
 
+.correction { position: absolute; inset-inline: 0; border-top: 1.5px dashed var(--lab); font-size: .8rem; color: var(--lab) }
+.correction span { position: absolute; right: 0 }
+.correction .from { bottom: 100% }
+
+.correction .amount {
+  inset: 0 2.6rem 22px auto;
+  display: flex;
+  align-items: center;
+  padding-right: .5rem;
+  border-right: 2px solid;
+  font-weight: 700;
+  line-height: 1;
+}
+
+.correction .amount::after {
+  content: "";
+  position: absolute;
+  inset: 100% -7px auto auto;
+  border: 6px solid transparent;
+  border-top-color: currentColor;
+}
+
+.outline-name { position: relative }
+.outline-name span { position: absolute; bottom: 3.2rem; margin-left: .3rem; font-size: .8rem; color: var(--soft-ink) }
+
 .hills { fill: var(--lagoon) }
 .hills .possible { fill-opacity: .3 }
 .outline { fill: var(--soft-ink); fill-opacity: .1; stroke: var(--soft-ink); stroke-dasharray: 3 3 }

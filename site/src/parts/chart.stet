@@ -13,8 +13,17 @@ const ages = Axis { low: 100, high: 1250, tick: 200 }
 const whole_curve = Period { first: curve.first_year, last: curve.last_year }
 const bell_width = 55.0
 
+// For a corrected measurement, its age before the correction and a sample that it should match.
+pub data Comparison { lab_age: Int, name: Text, estimate: Estimate }
+
 // `on.drag` is given the age that the band has been dragged to, which may be off the chart.
-pub view Chart(measurement: Measurement, against: Curve, estimate: Estimate, on.drag: Int) {
+pub view Chart(
+  measurement: Measurement,
+  against: Curve,
+  estimate: Estimate,
+  comparison: Comparison? = none,
+  on.drag: Int,
+) {
   <div class="chart">
     <p class="age-title">"Radiocarbon age from the lab, in years"</p>
     <DragField ages={ages} age={measurement.age} on.drag={on.drag(value)}>
@@ -24,6 +33,7 @@ pub view Chart(measurement: Measurement, against: Curve, estimate: Estimate, on.
         </span>
       }
       <Plot measurement={measurement} against={against} periods={estimate.periods}/>
+      if comparison is some(other) { <Correction from={other.lab_age} to={measurement.age}/> }
       <div class="handle" style.bottom="{ages.percent(measurement.age)}%">
         <span><Icon name={icons.chevrons_up_down}/>{words.reading(measurement)}</span>
       </div>
@@ -33,7 +43,13 @@ pub view Chart(measurement: Measurement, against: Curve, estimate: Estimate, on.
         <rect class="beam" x={period.first} width={period.length() - 1} y="-200" height="200"/>
       }
       <timeline.Hills estimate={estimate}/>
+      if comparison is some(other) { <timeline.Outline estimate={other.estimate}/> }
     </timeline.Strip>
+    if comparison is some(other) and other.estimate.periods.last() is some(latest) {
+      <div class="outline-name">
+        <span style.left="{years.percent(latest.last)}%">{other.name}</span>
+      </div>
+    }
     <timeline.YearLabels years={years}/>
     <p class="year-title">"Calendar year, AD. The higher the hill, the likelier the year."</p>
   </div>
@@ -59,6 +75,21 @@ view Plot(measurement: Measurement, against: Curve, periods: [Period]) {
     <path class="curve" d={shapes.stretch(against, whole_curve)}/>
     for i, period in periods key i { <path class="match" d={shapes.stretch(against, period)}/> }
   </svg>
+}
+
+// An arrow from the age that the lab measured down to the corrected one.
+view Correction(from: Int, to: Int) {
+  // A short arrow has no room for its words.
+  if from - to >= 100 {
+    <div
+      class="correction"
+      style.top="{100.0 - ages.percent(from)}%"
+      style.bottom="{ages.percent(to)}%"
+    >
+      <span class="from">"The lab measured {from}"</span>
+      <span class="amount">"−{from - to} for the sea"</span>
+    </div>
+  }
 }
 
 // The band reaches two standard errors to each side.
