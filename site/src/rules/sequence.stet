@@ -79,7 +79,7 @@ spec fn are_in_order(estimates: [Estimate]) -> Bool {
     }
 }
 
-spec fn is_no_younger(lower: [Period], upper: [Period]) -> Bool {
+pub spec fn is_no_younger(lower: [Period], upper: [Period]) -> Bool {
   lower.size > 0
     and upper.size > 0
     and lower[0].first <= upper[0].first
