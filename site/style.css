@@ -1,6 +1,7 @@
 @import "stet/look";
 @import "./styles/passage.css";
 @import "./styles/chart.css";
+@import "./styles/trench.css";
 
 @palette { color: #0b7480; gray: warm }
 
@@ -15,6 +16,7 @@
   --hairline: light-dark(#e6dcc8, #2d3f47);
   --lab: light-dark(#c44a14, #ff9a62);
   --lagoon: light-dark(#0b7480, #58c9d0);
+  --driftwood: light-dark(#94896f, #8d948d);
   --page-width: min(74rem, 100% - 2 * clamp(1rem, 4vw, 3rem));
 }
 

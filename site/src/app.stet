@@ -1,3 +1,4 @@
+import ./passages/layers
 import ./passages/seawater
 import ./passages/wiggles
 
@@ -13,5 +14,6 @@ view Page() {
   <main>
     <wiggles.Passage/>
     <seawater.Passage/>
+    <layers.Passage/>
   </main>
 }

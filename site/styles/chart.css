@@ -79,7 +79,7 @@
 
 .hills { fill: var(--lagoon) }
 .hills .possible { fill-opacity: .3 }
-.outline { fill: var(--soft-ink); fill-opacity: .1; stroke: var(--soft-ink); stroke-dasharray: 3 3 }
+.outline { fill: var(--driftwood); fill-opacity: .16; stroke: var(--driftwood); stroke-dasharray: 3 3 }
 
 @media (max-width: 34rem) {
   .chart .year-labels span:nth-child(even) { display: none }

@@ -28,7 +28,7 @@
 .choices { display: flex; flex-wrap: wrap; gap: .4rem }
 .choices [aria-pressed="true"] { background: var(--ink); border-color: var(--ink); color: var(--sand) }
 
-.slider { --primary: var(--lab); --primary-text: var(--lab); gap: .15rem }
+.slider { gap: .15rem }
 .slider span { display: flex; justify-content: space-between; gap: .5rem }
 .slider b { color: var(--lab); font-variant-numeric: tabular-nums }
 .slider input { width: 100% }
@@ -46,6 +46,7 @@
 
 .passage figcaption { margin-top: .8rem; font-size: 1rem; color: inherit }
 .passage figcaption h3 { margin: 0; font-size: 1.25rem }
+.passage figcaption p { margin: .3rem 0 0; font-size: .95rem; line-height: 1.5 }
 .passage figcaption .agreed { color: var(--lagoon) }
 
 .periods { display: flex; flex-wrap: wrap; align-items: center; gap: .4rem; margin: .5rem 0 0; padding: 0; list-style: none }

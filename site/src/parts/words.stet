@@ -6,6 +6,16 @@ pub fn years(period: Period) -> Text {
   if period.first == period.last { "{period.first}" } else { "{period.first}–{period.last}" }
 }
 
+// Lists items as in "a, b or c".
+pub fn listed(items: [Text], last_joiner: Str) -> Text {
+  if items.size <= 1 { return items.join("") }
+  "{items[..items.size - 1].join(", ")} {last_joiner} {items[items.size - 1]}"
+}
+
+pub fn ranges(periods: [Period]) -> Text {
+  "AD {listed(periods.map(period => years(period)), "or")}"
+}
+
 // A period that's reported always has some chance, so it's never shown as 0%.
 pub fn chance(percent: Int) -> Text {
   if percent == 0 { "under 1%" } else { "{percent}%" }

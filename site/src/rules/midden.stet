@@ -65,3 +65,8 @@ pub fn date(finds: [Find]) -> Dating {
   clash = strain.clashing_layers(layers).reversed()
   :conflict(clash.map(layer => finds[finds.size - 1 - layer].sample))
 }
+
+pub fn trench_in_order() -> List<Estimate> {
+  :dated(estimates) = date(trench()) else panic("the undisturbed trench has a conflict")
+  estimates
+}

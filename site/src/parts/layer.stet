@@ -1,0 +1,84 @@
+// One layer of the trench: its soil and sample on the left, and its years on the right.
+import icons { Icon }
+import ../rules/calibration { Estimate }
+import ../rules/midden { Find, Sample }
+import ./shapes { Axis }
+import ./timeline
+import ./words
+
+pub const years = Axis { low: 1200, high: 1500, tick: 50 }
+
+fn icon_of(sample: Sample) -> icons.Drawing {
+  match sample {
+    :stray | :pearl | :clam => icons.shell
+    :coconut => icons.tree_palm
+    :candlenut => icons.nut
+    :charcoal => icons.flame
+  }
+}
+
+// With a `combined` estimate, the sample's own is only outlined. `notes` go beside the years, and
+// `marks` are laid over the strip.
+pub view Layer(
+  find: Find,
+  combined: Estimate?,
+  notes: view() = view() {},
+  marks: view() = view() {},
+) {
+  live alone = find.alone()
+
+  <div class="layer layer-{find.sample.name}">
+    <div class="soil">
+      <span class="token"><Icon name={icon_of(find.sample)}/></span>
+      <div>
+        <h4>{find.sample.title}</h4>
+        <small>
+          if find.sample.is_from_sea {
+            "Lab {find.lab_age} − {midden.sea_offset.age}"
+          } else {
+            "Lab {find.lab_age}"
+          }
+        </small>
+      </div>
+    </div>
+    <div class="dates">
+      <div class="summary">
+        if combined is some(estimate) {
+          <p class="ranges combined">{words.ranges(estimate.periods)}</p>
+        } else {
+          <p class="ranges">"On its own: {words.ranges(@alone.periods)}"</p>
+        }
+        notes()
+      </div>
+      <div class="years" class.alone={combined is none}>
+        <timeline.Strip years={years}>
+          if combined is some(estimate) {
+            <timeline.Outline estimate={@alone}/>
+            <timeline.Hills estimate={estimate}/>
+          } else {
+            <timeline.Hills estimate={@alone}/>
+          }
+        </timeline.Strip>
+        marks()
+      </div>
+    </div>
+  </div>
+}
+
+// The frame around a list of layers.
+pub view Trench(children: view()) {
+  <div class="trench">
+    <div class="trench-edge">
+      <span>"Surface"</span>
+      <p class="legend">
+        <span class="key-alone">"On its own"</span>
+        <span class="key-combined">"In layer order"</span>
+      </p>
+    </div>
+    children()
+    <div class="trench-edge">
+      <span>"Deepest"</span>
+      <timeline.YearLabels years={years}/>
+    </div>
+  </div>
+}

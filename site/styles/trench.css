@@ -1,0 +1,55 @@
+.trench { --soil-width: 13rem; --soil-gap: 1.4rem; padding-right: .5rem }
+.layers { display: grid; gap: 0; margin: 0; padding: 0; list-style: none }
+.layers > li { margin: 0; padding: 0 }
+.layer, .trench-edge { display: grid; grid-template-columns: var(--soil-width) minmax(0, 1fr); gap: var(--soil-gap) }
+
+.trench-edge { font-size: .8rem; color: var(--soft-ink) }
+.trench-edge > span { padding-block: .2rem .5rem; font-weight: 600 }
+.legend { display: flex; justify-content: end; gap: 1rem; margin: .2rem 0 0 }
+.legend span::before { content: ""; display: inline-block; width: .7rem; height: .7rem; margin-right: .35rem; border-radius: 50% 50% 0 0; background: var(--lagoon) }
+.legend .key-alone::before { background: var(--driftwood) }
+
+/* The soil's color goes by depth, whichever sample lies in it. */
+.layers > :nth-child(1) { --earth: #6f5b3c; --shift: 0 }
+.layers > :nth-child(2) { --earth: #86623d; --shift: 70px }
+.layers > :nth-child(3) { --earth: #57504b; --shift: 150px }
+.layers > :nth-child(4) { --earth: #7c4f32; --shift: 30px }
+.layers > :nth-child(5) { --earth: #3f342e; --shift: 110px }
+.layers > :nth-child(6) { --earth: #5d4632; --shift: 190px }
+
+.soil { position: relative; isolation: isolate; display: flex; align-items: center; gap: .65rem; padding: .5rem .8rem; color: #fffaf0 }
+.soil h4 { margin: 0; font: 700 .95rem/1.2 var(--font-sans); color: inherit }
+.soil small { font-size: .8rem; color: inherit }
+
+/* Each layer overlaps the one above it with an uneven edge. */
+.soil::before {
+  content: "";
+  position: absolute;
+  inset: -7px 0 0;
+  z-index: -1;
+  background: var(--earth) url(/shell-hash.svg) var(--shift) var(--shift);
+  clip-path: polygon(0 5px, 12% 2px, 27% 1px, 41% 5px, 55% 7px, 70% 4px, 86% 0, 100% 3px, 100% 100%, 0 100%);
+}
+
+.layers > :nth-child(even) .soil::before { scale: -1 1 }
+
+.token { display: grid; flex: none; place-items: center; width: 2.4rem; height: 2.4rem; border-radius: 50%; background: #fbf1dc; color: #5b3f22 }
+.token svg { width: 1.4rem; height: 1.4rem }
+
+.dates { display: grid; align-content: space-between; border-top: 1px solid var(--hairline) }
+.summary { display: flex; flex-wrap: wrap; align-items: center; gap: 0 .6rem; min-height: 1.75rem }
+.ranges { margin: 0 auto 0 0; font-size: .85rem; font-variant-numeric: tabular-nums; color: var(--soft-ink) }
+.ranges.combined { font-size: .95rem; font-weight: 700; color: var(--lagoon) }
+.years { position: relative; height: 3.2rem }
+.years .hills { transition: fill .4s }
+.years.alone .hills { fill: var(--driftwood) }
+
+@media (max-width: 40rem) {
+  .trench { --soil-width: 5.6rem; --soil-gap: .8rem }
+  .soil { flex-direction: column; justify-content: center; gap: .2rem; padding: .4rem .15rem .7rem; text-align: center }
+  .soil h4 { font-size: .78rem }
+  .soil small { display: block; font-size: .68rem }
+  .token { width: 1.9rem; height: 1.9rem }
+  .token svg { width: 1.1rem; height: 1.1rem }
+  .trench .year-labels span:nth-child(even) { display: none }
+}
