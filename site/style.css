@@ -17,6 +17,7 @@
   --lab: light-dark(#c44a14, #ff9a62);
   --lagoon: light-dark(#0b7480, #58c9d0);
   --driftwood: light-dark(#94896f, #8d948d);
+  --alarm: light-dark(#b3261e, #ff8f87);
   --page-width: min(74rem, 100% - 2 * clamp(1rem, 4vw, 3rem));
 }
 

@@ -2,6 +2,7 @@
 import ../parts/layer { Layer, Trench }
 import ../rules/calibration { Estimate }
 import ../rules/midden
+import ./guesses
 
 const finds = midden.trench()
 
@@ -32,13 +33,16 @@ pub view Passage() {
           "Use the layer order"
         </button>
       </div>
+      <guesses.Controls/>
     </div>
     <figure>
       <Trench>
         <ul class="layers" aria-label="Layers, from the top down">
           for depth, find in finds {
             <li>
-              <Layer find={find} combined={if @is_ordered { @combined[depth] } else { none }}/>
+              <Layer find={find} combined={if @is_ordered { @combined[depth] } else { none }}>
+                view marks() { <guesses.Marks depth={depth}/> }
+              </Layer>
             </li>
           }
         </ul>
