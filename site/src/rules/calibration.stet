@@ -63,3 +63,15 @@ pub fn Estimate.percent_in(self, period: Period) -> Int {
 
 // How many years the periods have between them.
 pub fn Estimate.year_count(self) -> Int { @periods.sum(period => period.length()) }
+
+// The first year by which the sample is as likely as not to have died.
+pub fn Estimate.middle_year(self) -> Int {
+  total = periods.weight_from(@weights, 1)
+  var so_far = 0
+  for year, weight in @weights {
+    so_far += weight
+    if 2 * so_far >= total { return year }
+  }
+
+  panic("an estimate has no years")
+}
