@@ -2,6 +2,7 @@
 @import "./styles/passage.css";
 @import "./styles/chart.css";
 @import "./styles/trench.css";
+@import "./styles/stray.css";
 
 @palette { color: #0b7480; gray: warm }
 
@@ -18,6 +19,7 @@
   --lagoon: light-dark(#0b7480, #58c9d0);
   --driftwood: light-dark(#94896f, #8d948d);
   --alarm: light-dark(#b3261e, #ff8f87);
+  --caution: light-dark(#8a5a00, #f2c14e);
   --page-width: min(74rem, 100% - 2 * clamp(1rem, 4vw, 3rem));
 }
 

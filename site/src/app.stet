@@ -1,5 +1,6 @@
 import ./passages/layers
 import ./passages/seawater
+import ./passages/stray
 import ./passages/wiggles
 
 view Page() {
@@ -15,5 +16,6 @@ view Page() {
     <wiggles.Passage/>
     <seawater.Passage/>
     <layers.Passage/>
+    <stray.Passage/>
   </main>
 }

@@ -1,6 +1,6 @@
-.trench { --soil-width: 13rem; --soil-gap: 1.4rem; padding-right: .5rem }
+.trench { --soil-width: 13.5rem; --soil-gap: 1.4rem; padding-right: .5rem }
 .layers { display: grid; gap: 0; margin: 0; padding: 0; list-style: none }
-.layers > li { margin: 0; padding: 0 }
+.layers > li { display: block; margin: 0; padding: 0; border: 0; border-radius: 0; background: var(--sheet) }
 .layer, .trench-edge { display: grid; grid-template-columns: var(--soil-width) minmax(0, 1fr); gap: var(--soil-gap) }
 
 .trench-edge { font-size: .8rem; color: var(--soft-ink) }
@@ -9,13 +9,12 @@
 .legend span::before { content: ""; display: inline-block; width: .7rem; height: .7rem; margin-right: .35rem; border-radius: 50% 50% 0 0; background: var(--lagoon) }
 .legend .key-alone::before { background: var(--driftwood) }
 
-/* The soil's color goes by depth, whichever sample lies in it. */
-.layers > :nth-child(1) { --earth: #6f5b3c; --shift: 0 }
-.layers > :nth-child(2) { --earth: #86623d; --shift: 70px }
-.layers > :nth-child(3) { --earth: #57504b; --shift: 150px }
-.layers > :nth-child(4) { --earth: #7c4f32; --shift: 30px }
-.layers > :nth-child(5) { --earth: #3f342e; --shift: 110px }
-.layers > :nth-child(6) { --earth: #5d4632; --shift: 190px }
+.layer-stray { --earth: #6b6036; --shift: 190px }
+.layer-coconut { --earth: #6a4f36; --shift: 0 }
+.layer-pearl { --earth: #86623d; --shift: 70px; --flip: -1 }
+.layer-candlenut { --earth: #57504b; --shift: 150px }
+.layer-clam { --earth: #7c4f32; --shift: 30px; --flip: -1 }
+.layer-charcoal { --earth: #3f342e; --shift: 110px }
 
 .soil { position: relative; isolation: isolate; display: flex; align-items: center; gap: .65rem; padding: .5rem .8rem; color: #fffaf0 }
 .soil h4 { margin: 0; font: 700 .95rem/1.2 var(--font-sans); color: inherit }
@@ -25,13 +24,12 @@
 .soil::before {
   content: "";
   position: absolute;
-  inset: -7px 0 0;
+  inset: -8px 0 0;
   z-index: -1;
   background: var(--earth) url(/shell-hash.svg) var(--shift) var(--shift);
+  scale: var(--flip, 1) 1;
   clip-path: polygon(0 5px, 12% 2px, 27% 1px, 41% 5px, 55% 7px, 70% 4px, 86% 0, 100% 3px, 100% 100%, 0 100%);
 }
-
-.layers > :nth-child(even) .soil::before { scale: -1 1 }
 
 .token { display: grid; flex: none; place-items: center; width: 2.4rem; height: 2.4rem; border-radius: 50%; background: #fbf1dc; color: #5b3f22 }
 .token svg { width: 1.4rem; height: 1.4rem }
@@ -58,6 +56,8 @@
   .soil { flex-direction: column; justify-content: center; gap: .2rem; padding: .4rem .15rem .7rem; text-align: center }
   .soil h4 { font-size: .78rem }
   .soil small { display: block; font-size: .68rem }
+  .summary { align-content: start; min-height: 2.9rem; padding-top: .2rem }
+  .ranges { font-size: .78rem }
   .token { width: 1.9rem; height: 1.9rem }
   .token svg { width: 1.1rem; height: 1.1rem }
   .trench .year-labels span:nth-child(even) { display: none }

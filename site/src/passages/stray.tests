@@ -1,0 +1,126 @@
+import test_tabs { BrowserTab, css, open_tab, wait }
+
+with test_tabs
+
+fn ranges(tab: BrowserTab) -> List<Text> { tab.texts(css("#stray .ranges")) }
+
+fn order_shown(tab: BrowserTab) -> List<Text> { tab.texts(css("#stray h4")) }
+
+fn heading(tab: BrowserTab) -> Text { tab.texts(css(".verdict h3")).join("") }
+
+const undisturbed_ranges: List<Text> = [
+  "AD 1392–1413", "AD 1347–1390", "AD 1326–1353", "AD 1293–1333", "AD 1251–1275",
+]
+
+test "on top, the stray shell agrees with the layers" {
+  tab = open_tab("/")
+  expect heading(tab) == "The layers and the lab agree"
+  expect ranges(tab)[0] == "AD 1412–1442" and ranges(tab)[1..] == undisturbed_ranges
+  expect tab.count(css("#stray .badge, #stray .shift")) == 0
+}
+
+test "down a burrow, it strains the sequence and pushes the other dates later" {
+  tab = open_tab("/")
+  tab.click("Down a burrow")
+  expect heading(tab) == "The order holds, but only under strain"
+  expect ranges(tab) == [
+    "AD 1396–1413", "AD 1392–1399", "AD 1391–1398", "AD 1391–1397", "AD 1354–1381", "AD 1300–1325",
+  ]
+  expect tab.has_text(css(".verdict"), "the pearl shell, the giant clam and the stray shell into")
+  expect tab.texts(css("#stray .badge")) == ["Strained", "Strained", "Strained"]
+  expect tab.texts(css("#stray .layer-charcoal .shift")) == ["Pushed 104 years later"]
+}
+
+test "a conflict is reported with its reason, and nothing combined is written or drawn" {
+  tab = open_tab("/")
+  combined = css("#stray .combined, #stray .years:not(.alone), #stray .shift")
+  expect tab.count(combined) == 12
+  tab.click("A later shell")
+  expect heading(tab) == "Conflict: no dates fit this order"
+  expect tab.has_text(
+    css(".verdict"),
+    "the stray shell in AD 1421 at the earliest, yet it lies under the burnt coconut, from AD 1418",
+  )
+  expect tab.count(combined) == 0
+  expect ranges(tab).all(range => range.starts_with("On its own: "))
+  expect tab.texts(css("#stray .badge")) == ["In conflict", "In conflict"]
+}
+
+test "setting the shell aside ends the conflict, and using it again brings that back" {
+  tab = open_tab("/")
+  tab.click("A later shell")
+  tab.click("Use Stray shell")
+  expect heading(tab) == "The layers and the lab agree"
+  expect ranges(tab)[..5] == undisturbed_ranges and tab.is_visible("Set aside")
+  tab.click("Use Stray shell")
+  expect heading(tab) == "Conflict: no dates fit this order"
+}
+
+test "a shell that's old enough belongs at the bottom, and not on top" {
+  tab = open_tab("/")
+  tab.click("Down a burrow")
+  tab.type("Stray shell’s lab result", "1170")
+  expect heading(tab) == "The layers and the lab agree"
+  tab.click("Left on top")
+  expect tab.value("Stray shell’s lab result") == "910"
+  tab.type("Stray shell’s lab result", "1170")
+  expect heading(tab) == "The order holds, but only under strain"
+}
+
+test "with every sample set aside there's no order, until a scene puts them back" {
+  tab = open_tab("/")
+  for sample in Sample.all { tab.click("Use {sample.title}") }
+  expect heading(tab) == "There is no order to use" and tab.count(css("#stray .combined")) == 0
+  tab.click("Left on top")
+  expect tab.count(css("#stray .combined")) == 6
+}
+
+test "the shell can be dragged down a layer" {
+  tab = open_tab("/")
+  shell = css("#stray .layer-stray .soil")
+  tab.hover(css("#stray .layer-pearl .soil"))
+  tab.point_at(shell, 60.0, 30.0)
+  tab.pointer_down()
+  tab.point_at(css("#stray .layers"), 60.0, 80.0)
+  tab.point_at(css("#stray .layers"), 60.0, 135.0)
+
+  // While it's held, the shell is still in sight and the dates have already changed.
+  wait(1s)
+  expect tab.bounding_box(shell).overlaps(tab.bounding_box(css("#stray .sortable-gap")))
+  expect tab.texts(css("#stray .layer-coconut .ranges")) == ["AD 1406–1418"]
+  tab.pointer_up()
+  expect order_shown(tab)[..3] == ["Burnt coconut", "Stray shell", "Pearl shell"]
+  expect ranges(tab)[..2] == ["AD 1406–1418", "AD 1404–1415"]
+}
+
+test "the keys move a sample too, and Escape leaves it where it was" {
+  tab = open_tab("/")
+  tab.press_in("Move Stray shell", "space")
+  tab.press("down")
+  expect heading(tab) == "The order holds, but only under strain"
+  tab.press("escape")
+  expect order_shown(tab)[0] == "Stray shell" and heading(tab) == "The layers and the lab agree"
+
+  tab.press_in("Move Stray shell", "space")
+  for _ in 0..5 { tab.press("down") }
+  tab.press("space")
+  expect order_shown(tab)[5] == "Stray shell" and ranges(tab)[4] == "AD 1354–1381"
+}
+
+test "every layer's strip lines up with the years that are written under the trench" {
+  tab = open_tab("/")
+  tab.resize(each(390, 1280), 800)
+  for passage in ["#layers", "#stray"] {
+    axis = tab.bounding_box(css("{passage} .year-labels"))
+    for strip in tab.bounding_boxes(css("{passage} .strip")) {
+      expect strip.x.is_near(axis.x, 0.5) and strip.width.is_near(axis.width, 0.5)
+    }
+  }
+}
+
+test "no setting of the shell's age runs off the trench's axis" {
+  shell = Find { sample: :stray, lab_age: each(age_limits.least, age_limits.most) }
+  for year, weight in shell.alone().weights {
+    if weight > 0 { expect layer.years.low <= year < layer.years.high }
+  }
+}
