@@ -1,8 +1,10 @@
 @import "stet/look";
+@import "./styles/opening.css";
 @import "./styles/passage.css";
 @import "./styles/chart.css";
 @import "./styles/trench.css";
 @import "./styles/stray.css";
+@import "./styles/ending.css";
 
 @palette { color: #0b7480; gray: warm }
 
@@ -25,8 +27,3 @@
 
 body { margin: 0; background: var(--sand); color: var(--ink) }
 h1, h2, h3 { font-family: var(--font-heading); font-weight: 600; color: inherit }
-
-.opening hgroup { width: var(--page-width); margin: auto; padding-block: 2.25rem }
-.opening h1 { margin: 0; font-size: clamp(2.3rem, 4.6vw, 3.4rem); line-height: 1.05 }
-.opening em { color: var(--lagoon); white-space: nowrap }
-.opening p { max-width: 36rem; margin: .75rem 0 0; font-size: 1.08rem; color: var(--ink) }

@@ -1,3 +1,4 @@
+import ./passages/ending
 import ./passages/layers
 import ./passages/seawater
 import ./passages/stray
@@ -8,7 +9,7 @@ view Page() {
     <hgroup>
       <h1>"One Shell, " <em>"Several Dates"</em></h1>
       <p>
-        "Behind the beach lies a midden: a mound of shells, bones and ash from meals eaten long ago. Ask the researchers when a meal was eaten, and they answer with a range, or two, or three. Here is why."
+        "Behind a Polynesian beach lies a midden: a mound of shells, bones and ash from meals eaten long ago. Ask the researchers when a meal was eaten, and they answer with a range, or two, or three. Here is why."
       </p>
     </hgroup>
   </header>
@@ -17,5 +18,6 @@ view Page() {
     <seawater.Passage/>
     <layers.Passage/>
     <stray.Passage/>
+    <ending.Passage/>
   </main>
 }

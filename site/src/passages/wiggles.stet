@@ -37,7 +37,7 @@ pub view Passage() {
     <div class="story">
       <h2><small>"1 · The curve"</small>"One measurement, several answers"</h2>
       <p>
-        "Someone cracked a candlenut and tossed its shell in the fire. A lab can measure how much of its radiocarbon has faded since. But the air held more in some years than in others, so that result has to be matched against a wiggly curve."
+        "Someone cracked a candlenut and tossed its shell in the fire. A lab can measure how much of its radiocarbon has faded since. But the air held more in some years than in others, so that result has to be matched against a wiggly curve, like this invented one."
       </p>
       <p class="prompt">
         "Drag the orange band up and down. Wherever it meets the curve, those years are possible."

@@ -1,0 +1,67 @@
+// The answer to the opening question, and an account of what the page simplifies.
+import icons { Icon }
+import ../parts/words
+import ../rules/curve
+import ../rules/midden
+
+pub view Passage() {
+  live finds = midden.trench()
+  live depth = @finds.find_where(find => find.sample == :candlenut) else panic("no candlenut")
+  live alone = @finds[@depth].alone()
+  live in_order = midden.trench_in_order()[@depth]
+
+  <section id="ending" class="ending dark">
+    <h2>"So when was that meal?"</h2>
+    <p class="answer">"Very likely in " <strong>{words.ranges(@in_order.periods)}</strong></p>
+    <p class="reason">
+      "The candlenut alone said {words.ranges(@alone.periods)}. If the layers lay undisturbed, they bring that down to {@in_order.year_count()} years, about one generation. The range is as much as the evidence can honestly say."
+    </p>
+    <h3>"Three things to ask about any date you hear"</h3>
+    <ul class="questions">
+      <Question icon={icons.chart_spline} title="What is the whole range?">
+        "A single year hides the wiggles. The middle of a split range may even fall in an unlikely gap."
+      </Question>
+      <Question icon={icons.shell} title="Did it come from the sea?">
+        "Shells and fish bones look centuries too old until they are corrected for the local water."
+      </Question>
+      <Question icon={icons.layers} title="Was the ground disturbed?">
+        "Burrows, roots, ovens and gardens all move things. People who know the land can often say where."
+      </Question>
+    </ul>
+    <p class="invented">
+      "The island, the samples and the curve are invented, and the wiggles are exaggerated. Don’t use this page to date anything real."
+    </p>
+    <Method/>
+  </section>
+}
+
+view Question(icon: icons.Drawing, title: Str, children: view()) {
+  <li>
+    <Icon name={icon}/>
+    <h4>{title}</h4>
+    <p>children()</p>
+  </li>
+}
+
+view Method() {
+  <details class="method">
+    <summary>"How the page works out its dates"</summary>
+    <ul>
+      <li>
+        "A year is possible if the curve there is within three times the uncertainty of the result, counting ± {curve.error} for the curve itself. A conflict means that no possible years fit the order."
+      </li>
+      <li>
+        "The likely periods are the likeliest years that add up to a 95% chance, so about one time in twenty the truth is outside them. In a stack, a likely year is dropped if no likely years of the other layers fit with it."
+      </li>
+      <li>
+        "Two layers may share a year. Each hill is scaled to fill its own row, so heights can’t be compared between rows or colors."
+      </li>
+      <li>
+        "A sample is strained if the years left to it suit its result less than 60% as well as its own years do. “Pushed” compares its middle year with and without the stray shell."
+      </li>
+      <li>
+        "Real studies use a separate curve for the ocean and a local correction whose error all the shells share. They also model when a site began and ended. Here, one number stands for the sea, and each shell’s error is its own."
+      </li>
+    </ul>
+  </details>
+}
