@@ -6,7 +6,7 @@
 .age-title { margin: 0 0 .4rem -2.4rem; color: var(--lab) }
 .year-title { text-align: center; color: var(--lagoon) }
 
-.field { position: relative; height: clamp(15rem, 38vh, 24rem); cursor: ns-resize }
+.field { position: relative; height: clamp(15rem, 35vh, 24rem); cursor: ns-resize }
 .field.held, .field.held * { cursor: grabbing }
 .field > svg, .strip { display: block; width: 100%; height: 100% }
 .chart .strip { height: 5.5rem }
@@ -17,7 +17,7 @@
 .year-labels span { top: .15rem; translate: -50% 0 }
 
 .rule { stroke: var(--hairline); stroke-opacity: .7 }
-.curve, .match { fill: none; stroke-linecap: round; stroke-linejoin: round }
+.curve, .match { fill: none; stroke-linejoin: round }
 .curve { stroke: var(--ink); stroke-width: 2 }
 .match { stroke: var(--lagoon); stroke-width: 6 }
 .beam { fill: var(--lagoon); fill-opacity: .13 }
@@ -80,6 +80,11 @@
 .hills { fill: var(--lagoon) }
 .hills .possible { fill-opacity: .3 }
 .outline { fill: var(--driftwood); fill-opacity: .16; stroke: var(--driftwood); stroke-dasharray: 3 3 }
+
+/* Low down in a narrow chart, the handle would hide the part of the curve that the band meets. */
+@media (max-width: 75rem) {
+  .handle.low { justify-content: start; padding-left: 7% }
+}
 
 @media (max-width: 34rem) {
   .chart .year-labels span:nth-child(even) { display: none }

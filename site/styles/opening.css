@@ -4,7 +4,7 @@
 .opening hgroup { width: var(--page-width); margin: auto; padding-block: 2rem 4.5rem }
 .opening h1 { margin: 0; font-size: clamp(2.3rem, 4.6vw, 3.4rem); line-height: 1.05 }
 .opening em { color: var(--lagoon); white-space: nowrap }
-.opening p { max-width: 35rem; margin: .75rem 0 0; font-size: 1.08rem; color: var(--ink) }
+.opening p { max-width: min(35rem, 48vw); margin: .75rem 0 0; font-size: 1.08rem; color: var(--ink) }
 
 @media (prefers-color-scheme: dark) {
   .opening::before { filter: brightness(.62) }
@@ -13,5 +13,6 @@
 /* On a narrow screen the island goes under the words. */
 @media (max-width: 60rem) {
   .opening hgroup { max-width: 44rem; padding-bottom: 10.5rem }
+  .opening p { max-width: 35rem }
   .opening::before { background-position: right -530px bottom; background-size: auto 180px }
 }

@@ -56,11 +56,18 @@
 .period span { font-size: .85rem }
 .gap { width: 5.2rem; font-size: .75rem; line-height: 1.2; text-align: center; color: var(--soft-ink) }
 
-/* In one column, the controls go between a drawing and its caption. The caption changes height, and
-   would otherwise move a slider from under the finger. */
+/* In one column, the controls go above whatever changes height as they're used, which would
+   otherwise move a slider from under the finger. */
 @media (max-width: 60rem) {
   .passage { display: flex; flex-direction: column; max-width: 44rem; padding-bottom: 2.5rem }
   .passage figure { display: contents }
   .controls { order: 1 }
+  #stray .controls { order: 0 }
   .passage figcaption { order: 2; margin: 0 }
+}
+
+@media (max-width: 34rem) {
+  .periods { display: grid; gap: .15rem }
+  .period { display: flex; justify-content: space-between; align-items: baseline }
+  .gap { width: auto }
 }

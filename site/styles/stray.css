@@ -1,6 +1,7 @@
 .layer-stray .token { background: #ffb07d; box-shadow: 0 0 0 3px #fffaf0 }
 
 .layers .sortable-row:not(.lifted) { position: relative }
+.layers .lifted { background: var(--sheet) }
 .layers .sortable-gap { background: color-mix(in srgb, var(--lab) 14%, transparent) }
 
 /* The handle sits in the soil, so that the years keep the same place as in the other trench. */
@@ -18,4 +19,6 @@
 
 @media (max-width: 40rem) {
   .layers .sortable-handle { top: 1.6rem; left: calc(var(--soil-width) - 1.9rem) }
+  #stray .ranges { width: 100%; padding-right: 3.2rem }
+  .use { position: absolute; top: .3rem; right: 0 }
 }

@@ -1,6 +1,6 @@
 .trench { --soil-width: 13.5rem; --soil-gap: 1.4rem; padding-right: .5rem }
 .layers { display: grid; gap: 0; margin: 0; padding: 0; list-style: none }
-.layers > li { display: block; margin: 0; padding: 0; border: 0; border-radius: 0; background: var(--sheet) }
+.layers > li { display: block; margin: 0; padding: 0; border: 0; border-radius: 0; background: none }
 .layer, .trench-edge { display: grid; grid-template-columns: var(--soil-width) minmax(0, 1fr); gap: var(--soil-gap) }
 
 .trench-edge { font-size: .8rem; color: var(--soft-ink) }
@@ -37,6 +37,7 @@
 .dates { display: grid; align-content: space-between; border-top: 1px solid var(--hairline) }
 .summary { display: flex; flex-wrap: wrap; align-items: center; gap: 0 .6rem; min-height: 1.75rem }
 .ranges { margin: 0 auto 0 0; font-size: .85rem; font-variant-numeric: tabular-nums; color: var(--soft-ink) }
+.ranges span { white-space: nowrap }
 .ranges.combined { font-size: .95rem; font-weight: 700; color: var(--lagoon) }
 .years { position: relative; height: 3.2rem }
 .years .hills { transition: fill .4s }
@@ -44,7 +45,6 @@
 
 .guesses { display: grid; gap: .7rem; padding-top: 1rem; border-top: 1px solid var(--hairline) }
 .guesses p { margin: 0; font-size: .95rem; line-height: 1.5 }
-.guesses .tally { min-height: 4.5em }
 
 .dot { position: absolute; width: 6px; height: 6px; border: 1px solid var(--sheet); border-radius: 50%; background: var(--ink); translate: -50% 0 }
 .pin { --tone: var(--ink); position: absolute; inset-block: 0; border-left: 2px solid var(--tone); transition: left .25s }

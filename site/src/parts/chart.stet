@@ -34,7 +34,11 @@ pub view Chart(
       }
       <Plot measurement={measurement} against={against} periods={estimate.periods}/>
       if comparison is some(other) { <Correction from={other.lab_age} to={measurement.age}/> }
-      <div class="handle" style.bottom="{ages.percent(measurement.age)}%">
+      <div
+        class="handle"
+        class.low={measurement.age < 420}
+        style.bottom="{ages.percent(measurement.age)}%"
+      >
         <span><Icon name={icons.chevrons_up_down}/>{words.reading(measurement)}</span>
       </div>
     </DragField>
@@ -51,7 +55,7 @@ pub view Chart(
       </div>
     }
     <timeline.YearLabels years={years}/>
-    <p class="year-title">"Calendar year, AD. The higher the hill, the likelier the year."</p>
+    <p class="year-title">"Calendar year, AD. Higher hills are likelier."</p>
   </div>
 }
 
@@ -80,7 +84,7 @@ view Plot(measurement: Measurement, against: Curve, periods: [Period]) {
 // An arrow from the age that the lab measured down to the corrected one.
 view Correction(from: Int, to: Int) {
   // A short arrow has no room for its words.
-  if from - to >= 100 {
+  if from - to >= 180 {
     <div
       class="correction"
       style.top="{100.0 - ages.percent(from)}%"

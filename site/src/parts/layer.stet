@@ -44,9 +44,9 @@ pub view Layer(
     <div class="dates">
       <div class="summary">
         if combined is some(estimate) {
-          <p class="ranges combined">{words.ranges(estimate.periods)}</p>
+          <p class="ranges combined"><Ranges estimate={estimate}/></p>
         } else {
-          <p class="ranges">"On its own: {words.ranges(@alone.periods)}"</p>
+          <p class="ranges">"On its own: " <Ranges estimate={@alone}/></p>
         }
         notes()
       </div>
@@ -63,6 +63,14 @@ pub view Layer(
       </div>
     </div>
   </div>
+}
+
+// Each word has a span, so that a line never breaks at the dash inside a period.
+view Ranges(estimate: Estimate) {
+  for i, word in words.ranges(estimate.periods).words().list() key i {
+    if i > 0 { " " }
+    <span>{word}</span>
+  }
 }
 
 // The frame around a list of layers.

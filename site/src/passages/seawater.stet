@@ -40,7 +40,7 @@ pub view Passage() {
       <p>
         "Researchers take those extra years off. They never know the amount exactly, so a shell’s ranges come out wider."
       </p>
-      <p class="prompt">"Pull the band down until the shell’s years meet the nut’s."</p>
+      <p class="prompt">"Pull the band down until the shell’s hills match the nut’s."</p>
     </div>
     <Controls/>
     <figure>

@@ -37,10 +37,10 @@ pub view Passage() {
     <div class="story">
       <h2><small>"1 · The curve"</small>"One measurement, several answers"</h2>
       <p>
-        "Someone cracked a candlenut and tossed its shell in the fire. A lab can measure how much of its radiocarbon has faded since. But the air held more in some years than in others, so that result has to be matched against a wiggly curve, like this invented one."
+        "Someone cracked a candlenut and tossed its shell in the fire. Plants take radiocarbon from the air, and it fades once they die, so a lab can turn what’s left into an age. But the air held more in some years than in others. The result has to be matched against a wiggly curve, like this invented one."
       </p>
       <p class="prompt">
-        "Drag the orange band up and down. Wherever it meets the curve, those years are possible."
+        "Drag the orange band up and down. Wherever it meets the curve, those years are likely."
       </p>
     </div>
     <Controls/>
