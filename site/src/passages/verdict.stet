@@ -73,3 +73,6 @@ pub view Verdict(rows: [Row]) {
     }
   </figcaption>
 }
+
+expect conflict_reason(midden.trench()[..3])
+  == "No choice of years puts the burnt coconut, the pearl shell and the candlenut in this order."

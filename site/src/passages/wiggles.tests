@@ -52,3 +52,27 @@ test "no setting runs off the curve" {
   weights = calibration.weigh_years(Measurement { age: extreme, error: error_limits.most }, shape)
   expect weights[curve.first_year] == 0 and weights[curve.last_year] == 0
 }
+
+test "the labels, the curve's highlights and the hills are where their numbers say" with test_tabs {
+  tab = open_tab("/")
+  (field, label) = (css("#wiggles .field"), css("#wiggles .age-label", text: "800"))
+  tab.type("Lab result", "800")
+  band = middle(tab.bounding_box(css("#wiggles .band rect")))
+  expect middle(tab.bounding_box(label)).1.is_near(band.1, 1.0)
+  expect middle(tab.bounding_box(css("#wiggles .handle"))).1.is_near(band.1, 1.0)
+
+  // This gives one period, from 1433 to 1460, whose middle is 47 thousandths of the way past 1400.
+  tab.click("A steep slope")
+  year_1400 = middle(tab.bounding_box(css("#wiggles .year-labels span", text: "1400"))).0
+  expected = year_1400 + 0.047 * tab.bounding_box(field).width
+  for shape in [".match", ".likely", ".bar", ".strip .beam"] {
+    expect middle(tab.bounding_box(css("#wiggles {shape}"))).0.is_near(expected, 1.0)
+  }
+
+  lowered = middle(tab.bounding_box(css("#wiggles .band rect")))
+  expect middle(tab.bounding_box(css("#wiggles .match"))).1.is_near(lowered.1, 1.0)
+}
+
+fn middle(box: test_tabs.BoundingBox) -> (F64, F64) {
+  (box.x + box.width / 2.0, box.y + box.height / 2.0)
+}

@@ -22,3 +22,25 @@ test "a conflict names its samples from the top down" {
   expect date(finds) == :conflict([:coconut, :stray])
   expect date(finds[1..]) == :conflict([:pearl, :stray])
 }
+
+fn orders(finds: [Find]) -> List<List<Find>> {
+  if finds.is_empty() { return [[]] }
+  finds.flat_map(top => orders(finds.filter(find => find != top)).map(rest => [top] + rest))
+}
+
+test "in every order of the six samples, the ranges hold nearly 95% or there's a conflict" {
+  set_time_limit(120s)
+  var conflicts = 0
+  for finds in orders(Sample.all.map(sample => sample.as_found())) {
+    :dated(estimates) = date(finds) else {
+      conflicts += 1
+      continue
+    }
+
+    for estimate in estimates {
+      expect estimate.periods.sum(period => estimate.percent_in(period)) >= 93
+    }
+  }
+
+  expect conflicts == 30
+}

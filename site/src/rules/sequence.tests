@@ -57,3 +57,14 @@ test "each year gets the weight of the histories that use it" (stack: SmallStack
     }
   }
 }
+
+test "a year is reported if it's in a history that's likely in every layer" (stack: SmallStack) {
+  estimates = combine(layers_of(stack)) else return
+  likely = all_histories(estimates.map(estimate => periods.keep_likely(estimate.weights)))
+  for layer, estimate in estimates {
+    for year in 0..5 {
+      expect estimate.periods.any(period => period.has(year))
+        == likely.any(history => history[layer] == year)
+    }
+  }
+}
