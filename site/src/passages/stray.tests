@@ -31,6 +31,14 @@ test "down a burrow, it strains the sequence and pushes the other dates later" {
   expect tab.texts(css("#stray .layer-charcoal .shift")) == ["Pushed 104 years later"]
 }
 
+test "halfway down, it pushes the layers under it earlier" {
+  tab = open_tab("/")
+  tab.press_in("Move Stray shell", "space")
+  for key in ["down", "down", "space"] { tab.press(key) }
+  expect ranges(tab)[3] == "AD 1286–1304 or 1324–1327"
+  expect tab.texts(css("#stray .shift")) == ["Pushed 45 years earlier", "Pushed 20 years earlier"]
+}
+
 test "a conflict is reported with its reason, and nothing combined is written or drawn" {
   tab = open_tab("/")
   combined = css("#stray .combined, #stray .years:not(.alone), #stray .shift")

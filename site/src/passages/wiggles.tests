@@ -58,6 +58,11 @@ test "the labels, the curve's highlights and the hills are where their numbers s
   (field, label) = (css("#wiggles .field"), css("#wiggles .age-label", text: "800"))
   tab.type("Lab result", "800")
   band = middle(tab.bounding_box(css("#wiggles .band rect")))
+
+  // The bell reaches three standard errors each way, on an axis of 1150 years.
+  bell = tab.bounding_box(css("#wiggles .band path"))
+  expect middle(bell).1.is_near(band.1, 1.0)
+  expect bell.height.is_near(tab.bounding_box(field).height * 120.0 / 1150.0, 1.0)
   expect middle(tab.bounding_box(label)).1.is_near(band.1, 1.0)
   expect middle(tab.bounding_box(css("#wiggles .handle"))).1.is_near(band.1, 1.0)
 

@@ -14,8 +14,6 @@ pub data Period { first: Int, last: Int } where first <= last
 // The likely years hold at least this much of all the weight.
 pub const likely_percent = 95
 
-pub fn Period.has(self, year: Int) -> Bool { @first <= year <= @last }
-
 pub fn Period.length(self) -> Int { @last - @first + 1 }
 
 pub fn allows(weights: [Weight], year: Int) -> Bool {

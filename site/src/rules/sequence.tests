@@ -63,7 +63,7 @@ test "a year is reported if it's in a history that's likely in every layer" (sta
   likely = all_histories(estimates.map(estimate => periods.keep_likely(estimate.weights)))
   for layer, estimate in estimates {
     for year in 0..5 {
-      expect estimate.periods.any(period => period.has(year))
+      expect estimate.periods.any(period => period.first <= year <= period.last)
         == likely.any(history => history[layer] == year)
     }
   }
