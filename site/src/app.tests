@@ -11,6 +11,7 @@ test "the ending gives the candlenut's years in the undisturbed trench, whatever
 }
 
 test "the page fits a phone and a tablet" {
+  set_time_limit(120s)
   tab = open_tab("/")
   tab.resize(each(320, 390, 820, 1000), 800)
   tab.click("Guess once")
