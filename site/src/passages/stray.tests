@@ -1,4 +1,5 @@
 import test_tabs { BrowserTab, css, open_tab, wait }
+import ../rules/trench_checks
 
 with test_tabs
 
@@ -131,4 +132,8 @@ test "no setting of the shell's age runs off the trench's axis" {
   for year, weight in shell.alone().weights {
     if weight > 0 { expect layer.years.low <= year < layer.years.high }
   }
+}
+
+test "the trenches that the rules are tested on cover the whole slider" {
+  expect age_limits == Limits { least: trench_checks.least_age, most: trench_checks.most_age }
 }

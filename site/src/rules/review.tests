@@ -1,4 +1,6 @@
 // The expected figures come from a separate calculation of the same model, in Python.
+import random
+import ./trench_checks { fault_in, least_age, most_age }
 
 fn with_stray_at_bottom(lab_age: Int) -> List<Find> {
   midden.trench() + [Find { sample: :stray, lab_age }]
@@ -32,4 +34,37 @@ test "a sample that's set aside has no say, and the rest keep their own estimate
 
 test "every sample can be set aside" {
   expect review(midden.trench(), Sample.all).all(row => row.standing == :set_aside)
+}
+
+fn expect_sound(finds: [Find], set_aside: [Sample]) {
+  rows = review(finds, set_aside)
+  for depth, find in finds {
+    if set_aside.has(find.sample) { expect rows[depth] == Row { find, standing: :set_aside } }
+  }
+
+  used = rows.filter(row => row.standing != :set_aside)
+  expect fault_in(finds.filter(find => not set_aside.has(find.sample)), used) == none
+}
+
+test "the rows are sound wherever the stray shell lies, at every age on its slider" {
+  set_time_limit(120s)
+  depth = each(0..=5)
+  for lab_age in least_age..=most_age {
+    var finds = midden.trench()
+    finds.insert(depth, Find { sample: :stray, lab_age })
+    expect_sound(finds, [])
+  }
+}
+
+// slow/every_trench.stet tries them all.
+test "the rows are sound in shuffled trenches, with some samples set aside" {
+  set_time_limit(120s)
+  var rng = random.new(1)
+  for _ in 0..1000 {
+    var finds = with_stray_at_bottom(least_age + rng.below(most_age - least_age + 1))
+    rng.shuffle(edit finds)
+    var set_aside = List<Sample>()
+    for _ in 0..rng.below(4) { set_aside.push(finds[rng.below(finds.size)].sample) }
+    expect_sound(finds, set_aside)
+  }
 }
