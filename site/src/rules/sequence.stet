@@ -25,6 +25,15 @@ pub fn combine(layers: [Weights]) -> List<Estimate>? {
     }
   }
 
+  // No likely year is dropped unless the likely years of the other layers leave no room for it.
+  claim if result is some(estimates) {
+    every layer, estimate in estimates {
+      every year: Int {
+        covers(estimate.periods, year) == is_likely_in_order(estimates, layer, year)
+      }
+    }
+  }
+
   weights = weigh_in_order(try order.trim(layers))
 
   // Each layer's likely years are picked on their own, so a deeper layer's could reach past those
@@ -32,7 +41,16 @@ pub fn combine(layers: [Weights]) -> List<Estimate>? {
   likely = weights.map(layer => periods.keep_likely(layer))
   reported = order.trim(likely) else panic("no history is likely in every layer")
   found = periods_in_order(reported)
-  List.filled_by(layers.size, layer => Estimate { weights: weights[layer], periods: found[layer] })
+  estimates = List.filled_by(layers.size, layer => Estimate {
+    weights: weights[layer],
+    periods: found[layer],
+  })
+
+  prove every years: List<Int> {
+    order.is_history(likely, years) == is_likely_history(estimates, years)
+  }
+
+  estimates
 }
 
 fn periods_in_order(layers: [Weights]) -> List<List<Period>> {
@@ -65,8 +83,19 @@ proof fn ends_carry_over(lower: [Weight], upper: [Weight], deep: [Period], high:
   prove covers(high, high[0].first) and covers(deep, deep[deep.size - 1].last)
 }
 
-spec fn is_likely(weights: [Weight], year: Int) -> Bool {
+pub spec fn is_likely(weights: [Weight], year: Int) -> Bool {
   0 <= year < weights.size and weights[year] >= periods.likely_cutoff(weights)
+}
+
+// These years keep the order, and each is likely for its own layer.
+pub spec fn is_likely_history(estimates: [Estimate], years: [Int]) -> Bool {
+  years.size == estimates.size
+    and (every layer, estimate in estimates { is_likely(estimate.weights, years[layer]) })
+    and order.is_in_order(years)
+}
+
+pub spec fn is_likely_in_order(estimates: [Estimate], layer: Int, year: Int) -> Bool {
+  any years: List<Int> { is_likely_history(estimates, years) and years[layer] == year }
 }
 
 // Every layer has a period, and a deeper layer's neither start nor end later than a higher one's.
