@@ -43,12 +43,12 @@ fn weight_of_miss(miss: F64) -> Weight {
 // Dates one sample on its own.
 pub fn calibrate(measurement: Measurement, against: Curve = :wiggly) -> Estimate {
   // The periods have every likely year and no other, so none of them spans an unlikely gap.
-  claim every year in 0..result.weights.size {
-    periods.covers(result.periods, year)
-      == (result.weights[year] >= periods.likely_cutoff(result.weights))
+  claim every year: Int {
+    periods.covers(result.periods, year) == periods.is_likely(result.weights, year)
   }
 
   claim periods.are_separate(result.periods)
+  claim result.weights == weigh_years(measurement, against)
 
   weights = weigh_years(measurement, against)
   Estimate { periods: periods.periods_of(periods.keep_likely(weights)), weights }
@@ -56,6 +56,10 @@ pub fn calibrate(measurement: Measurement, against: Curve = :wiggly) -> Estimate
 
 // The chance that the sample's year is in this period, as a whole percentage.
 pub fn Estimate.percent_in(self, period: Period) -> Int {
+  // It's within half a point of the exact share.
+  claim (result * @weights.sum() - 100 * @weights[period.first..period.last + 1].sum()).abs() * 2
+    <= @weights.sum()
+
   total = periods.weight_from(@weights, 1)
   inside = periods.weight_from(@weights[period.first..period.last + 1], 1)
   (200 * inside + total) / (2 * total)
@@ -66,6 +70,9 @@ pub fn Estimate.year_count(self) -> Int { @periods.sum(period => period.length()
 
 // The first year by which the sample is as likely as not to have died.
 pub fn Estimate.middle_year(self) -> Int {
+  claim 0 <= result < @weights.size and 2 * @weights[..result + 1].sum() >= @weights.sum()
+  claim result == 0 or 2 * @weights[..result].sum() < @weights.sum()
+
   total = periods.weight_from(@weights, 1)
   var so_far = 0
   for year, weight in @weights {

@@ -20,6 +20,13 @@ pub type Tally {
 pub fn Tally.new() -> Tally { Tally {} }
 
 pub fn Tally.add(edit self, guess: [Int]) {
+  claim @tried == old @tried + 1
+  claim if fits(guess) {
+    @fitting == old @fitting + 1 and @kept.last() is some(latest) and latest == guess
+  } else {
+    @fitting == old @fitting and @kept == old @kept
+  }
+
   @tried += 1
   if not fits(guess) { return }
   @fitting += 1
@@ -29,6 +36,11 @@ pub fn Tally.add(edit self, guess: [Int]) {
 
 // Whether this layer's year is later than that of a layer above it.
 pub fn is_too_young(guess: [Int], depth: Size) -> Bool {
+  require depth < guess.size
+
+  claim never panics
+  claim result == any higher in 0..depth { guess[depth] > guess[higher] }
+
   guess[..depth].any(higher => guess[depth] > higher)
 }
 
@@ -42,10 +54,18 @@ pub fn fits(guess: [Int]) -> Bool {
   true
 }
 
+// A guess is thrown out exactly when one of its layers is marked as too young.
+pub proof fn marks_agree(guess: [Int]) {
+  claim fits(guess) == every depth in 0..guess.size { not is_too_young(guess, depth) }
+}
+
 // A raffle in which each year holds as many tickets as it has weight.
 pub type Raffle { tickets_up_to: List<Int> }
 
 pub fn Raffle.new(weights: [Weight]) -> Raffle {
+  claim result.tickets_up_to.size == weights.size
+  claim every year, sold in result.tickets_up_to { sold == weights[..year + 1].sum() }
+
   var tickets_up_to = List<Int>(), total = 0
   for weight in weights {
     total += weight
@@ -53,6 +73,16 @@ pub fn Raffle.new(weights: [Weight]) -> Raffle {
   }
 
   Raffle { tickets_up_to }
+}
+
+// The tickets go to the years in turn, so a year that's ruled out is never guessed.
+pub proof fn raffle_is_fair(weights: [Weight], ticket: Int) {
+  require 0 <= ticket < weights.sum()
+
+  spec year = Raffle(weights).year_of(ticket)
+  claim Raffle(weights).ticket_count() == weights.sum()
+  claim periods.allows(weights, year)
+  claim weights[..year].sum() <= ticket < weights[..year + 1].sum()
 }
 
 pub fn Raffle.ticket_count(self) -> Int { @tickets_up_to.last() else 0 }

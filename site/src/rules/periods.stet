@@ -51,12 +51,15 @@ pub fn periods_of(weights: [Weight]) -> List<Period> {
 
 // The total weight of the years that weigh at least `least` each.
 pub fn weight_from(weights: [Weight], least: Int) -> Int {
+  claim result == weights.filter(weight => weight >= least).sum()
+  claim if least <= 1 { result == weights.sum() }
+
   weights.sum(weight => if weight >= least { Int(weight) } else { 0 })
 }
 
 // Whether the years that weigh at least `least` hold 95% of the weight between them.
 pub spec fn is_enough(weights: [Weight], least: Int) -> Bool {
-  100 * weight_from(weights, least) >= 95 * weight_from(weights, 1)
+  100 * weights.filter(weight => weight >= least).sum() >= 95 * weights.sum()
 }
 
 // The least that a likely year weighs. It's set as high as it can be, so that the likely years are
@@ -75,6 +78,10 @@ pub fn likely_cutoff(weights: [Weight]) -> Int {
   low
 }
 
+pub spec fn is_likely(weights: [Weight], year: Int) -> Bool {
+  0 <= year < weights.size and weights[year] >= likely_cutoff(weights)
+}
+
 // Rules out every year but the likely ones.
 pub fn keep_likely(weights: [Weight]) -> Weights {
   claim result.size == weights.size
@@ -88,6 +95,11 @@ pub fn keep_likely(weights: [Weight]) -> Weights {
 
 // The unlikely years between each period and the next.
 pub fn gaps_between(periods: [Period]) -> List<Period> {
+  claim result.size == max(periods.size - 1, 0)
+  claim every at, gap in result {
+    gap.first == periods[at].last + 1 and gap.last == periods[at + 1].first - 1
+  }
+
   var gaps = List<Period>()
   for at in 1..periods.size {
     gaps.push(Period { first: periods[at - 1].last + 1, last: periods[at].first - 1 })

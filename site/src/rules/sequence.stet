@@ -2,7 +2,7 @@
 // a weight for the same number of years.
 import ./calibration { Estimate }
 import ./order
-import ./periods { Period, Weight, Weights, covers, max_weight }
+import ./periods { Period, Weight, Weights, covers, is_likely, max_weight }
 
 // Each layer's likely years leave out at most one history in twenty. So with fewer than twenty
 // layers, some history is likely in all of them at once.
@@ -81,10 +81,6 @@ proof fn ends_carry_over(lower: [Weight], upper: [Weight], deep: [Period], high:
   claim is_no_younger(deep, high)
 
   prove covers(high, high[0].first) and covers(deep, deep[deep.size - 1].last)
-}
-
-pub spec fn is_likely(weights: [Weight], year: Int) -> Bool {
-  0 <= year < weights.size and weights[year] >= periods.likely_cutoff(weights)
 }
 
 // These years keep the order, and each is likely for its own layer.
