@@ -117,11 +117,16 @@ pub spec fn ends_no_later(lower: [Weight], upper: [Weight]) -> Bool {
 
 // Rules out each year that no history uses. Returns none if there's no history at all.
 pub fn trim(layers: [Weights]) -> List<Weights>? {
+  claim never panics
   claim (result is not none) == has_history(layers)
   claim if result is some(trimmed) {
     trimmed.size == layers.size and every layer in 0..layers.size {
       every year: Int { allows(trimmed[layer], year) == can_be(layers, layer, year) }
     }
+  }
+
+  claim if result is some(trimmed) {
+    every layer, weights in trimmed { weights.size == layers[layer].size }
   }
 
   claim if result is some(trimmed) { ends_are_in_order(trimmed) }

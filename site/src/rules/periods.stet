@@ -11,6 +11,9 @@ pub type Weights = List<Weight>
 // A run of whole years, which includes both of its ends.
 pub data Period { first: Int, last: Int } where first <= last
 
+// No list of weights has to be longer than this, so their sums can't overflow.
+pub const max_years = 1_000_000
+
 // The likely years hold at least this much of all the weight.
 pub const likely_percent = 95
 
@@ -51,6 +54,10 @@ pub fn periods_of(weights: [Weight]) -> List<Period> {
 
 // The total weight of the years that weigh at least `least` each.
 pub fn weight_from(weights: [Weight], least: Int) -> Int {
+  require weights.size <= max_years
+
+  claim never panics
+  claim 0 <= result <= max_years * max_weight
   claim result == weights.filter(weight => weight >= least).sum()
   claim if least <= 1 { result == weights.sum() }
 
@@ -78,18 +85,28 @@ pub fn likely_cutoff(weights: [Weight]) -> Int {
   low
 }
 
+// A year is likely if the years that are likelier don't hold 95% of the weight without it.
 pub spec fn is_likely(weights: [Weight], year: Int) -> Bool {
-  0 <= year < weights.size and weights[year] >= likely_cutoff(weights)
+  0 <= year < weights.size and not is_enough(weights, weights[year] + 1)
+}
+
+proof fn lower_cutoff_keeps_more(weights: [Weight], low: Int, high: Int) {
+  claim if low <= high and is_enough(weights, high) { is_enough(weights, low) }
 }
 
 // Rules out every year but the likely ones.
 pub fn keep_likely(weights: [Weight]) -> Weights {
   claim result.size == weights.size
   claim every year in 0..weights.size {
-    result[year] == if weights[year] >= likely_cutoff(weights) { weights[year] } else { 0 }
+    result[year] == if is_likely(weights, year) { weights[year] } else { 0 }
   }
 
   cutoff = likely_cutoff(weights)
+  prove every year, weight in weights { is_likely(weights, year) == (weight >= cutoff) } by {
+    lower_cutoff_keeps_more(weights, weight + 1, cutoff)
+    lower_cutoff_keeps_more(weights, cutoff + 1, weight + 1)
+  }
+
   weights.map(weight => if weight >= cutoff { weight } else { 0 })
 }
 

@@ -2,16 +2,14 @@
 // a weight for the same number of years.
 import ./calibration { Estimate }
 import ./order
-import ./periods { Period, Weight, Weights, covers, is_likely, max_weight }
-
-// Each layer's likely years leave out at most one history in twenty. So with fewer than twenty
-// layers, some history is likely in all of them at once.
-const max_layers = 19
+import ./periods { Period, Weight, Weights, covers, is_likely }
+import ./weighing
 
 // The estimates that take the order into account, or none if no dates satisfy it.
 pub fn combine(layers: [Weights]) -> List<Estimate>? {
-  require layers.size <= max_layers
+  require weighing.is_within_limits(layers)
 
+  claim never panics
   claim (result is not none) == order.has_history(layers)
   claim if result is some(estimates) { estimates.size == layers.size }
   claim if result is some(estimates) { are_in_order(estimates) }
@@ -34,12 +32,12 @@ pub fn combine(layers: [Weights]) -> List<Estimate>? {
     }
   }
 
-  weights = weigh_in_order(try order.trim(layers))
+  weights = weighing.weigh_in_order(try order.trim(layers))
 
   // Each layer's likely years are picked on their own, so a deeper layer's could reach past those
   // of a layer above it. Trimming once more takes such years off.
-  likely = weights.map(layer => periods.keep_likely(layer))
-  reported = order.trim(likely) else panic("no history is likely in every layer")
+  likely = keep_likely_in_each(weights)
+  reported = order.trim(likely) else never
   found = periods_in_order(reported)
   estimates = List.filled_by(layers.size, layer => Estimate {
     weights: weights[layer],
@@ -51,6 +49,17 @@ pub fn combine(layers: [Weights]) -> List<Estimate>? {
   }
 
   estimates
+}
+
+fn keep_likely_in_each(layers: [Weights]) -> List<Weights> {
+  proved require weighing.is_within_limits(layers)
+  claim never panics
+  claim result.size == layers.size and weighing.is_within_limits(result)
+  claim every years: List<Int> {
+    order.is_history(result, years) == weighing.is_likely_in_all(layers, years)
+  }
+
+  layers.map(weights => periods.keep_likely(weights))
 }
 
 fn periods_in_order(layers: [Weights]) -> List<List<Period>> {
@@ -109,55 +118,4 @@ pub spec fn is_no_younger(lower: [Period], upper: [Period]) -> Bool {
     and upper.size > 0
     and lower[0].first <= upper[0].first
     and lower[lower.size - 1].last <= upper[upper.size - 1].last
-}
-
-// A history's weight is the product of its years' weights, and a layer's year gets the total weight
-// of the histories that use it. That's the year's own weight, times the ways for the layers below
-// to be no later, times the ways for those above to be no earlier.
-fn weigh_in_order(layers: [Weights]) -> List<Weights> {
-  claim result.size == layers.size
-  claim every layer, weights in result {
-    every year: Int {
-      if periods.allows(weights, year) { periods.allows(layers[layer], year) }
-    }
-  }
-
-  below = ways_below(layers)
-
-  // The layers above are the layers below, if the stack is upside down and time runs backward.
-  upside_down = layers.reversed().map(weights => weights.reversed())
-  above = ways_below(upside_down).reversed().map(ways => ways.reversed())
-
-  List.filled_by(layers.size, layer => reweigh(layers[layer], below[layer], above[layer]))
-}
-
-// For each layer and year, the total weight of the ways to date the layers below it in order, with
-// none of them later than that year.
-fn ways_below(layers: [Weights]) -> List<List<F64>> {
-  var all = List<List<F64>>()
-  var ways = List.filled(layers.first()?.size else 0, 1.0)
-  for weights in layers {
-    all.push(ways)
-    var total = 0.0
-    for year, weight in weights {
-      total += ways[year] * F64(weight) / F64(max_weight)
-      ways[year] = total
-    }
-  }
-
-  all
-}
-
-// Scales the products so that the likeliest year has the greatest weight.
-fn reweigh(own: [Weight], below: [F64], above: [F64]) -> Weights {
-  claim every year: Int {
-    if periods.allows(result, year) { periods.allows(own, year) }
-  }
-
-  products = List.filled_by(own.size, year => F64(own[year]) * below[year] * above[year])
-  peak = products.max() else 1.0
-  List.filled_by(own.size, year => {
-    if own[year] == 0 { return 0 }
-    (products[year] / peak * F64(max_weight)).round().to_int_clamped(0, max_weight)
-  })
 }

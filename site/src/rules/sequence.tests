@@ -31,7 +31,8 @@ test "an empty stack has nothing to report, and a lone sample keeps its periods"
 test "a deeper layer's likely year isn't reported if it's after all those of the layer above" {
   // Year 2 is likely for the lower layer, where it ties with year 1, but not for the upper one.
   layers: List<Weights> = [[10, 5, 30], [100, 5, 1]]
-  expect weigh_in_order(layers).map(weights => periods.keep_likely(weights)[2] > 0) == [true, false]
+  expect weighing.weigh_in_order(layers).map(weights => periods.keep_likely(weights)[2] > 0)
+    == [true, false]
   expect reported(layers) == some([[(0, 1)], [(0, 1)]])
 }
 
@@ -53,7 +54,7 @@ test "each year gets the weight of the histories that use it" (stack: SmallStack
 
     peak = totals.max() else 0
     for year, total in totals {
-      expect (estimate.weights[year] - total * max_weight / peak).abs() <= 1
+      expect (estimate.weights[year] - total * periods.max_weight / peak).abs() <= 1
     }
   }
 }
