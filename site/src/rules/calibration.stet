@@ -28,6 +28,9 @@ pub fn Measurement.agrees_with(self, other: Measurement) -> Bool {
 
 // Each year's weight follows a bell curve of how far the curve is from the measurement then.
 pub fn weigh_years(measurement: Measurement, against: Curve) -> Weights {
+  claim never panics
+  claim result.size == curve.last_year + 1
+
   spread = F64(measurement.error).hypot(F64(curve.error))
   List.filled_by(curve.last_year + 1, year => {
     if year < curve.first_year { return 0 }

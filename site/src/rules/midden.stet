@@ -1,9 +1,12 @@
 // What the researchers found. The site and all of its numbers are invented.
 import ./calibration { Estimate, Measurement }
 import ./order
-import ./periods { Weights }
+import ./periods { Weights, covers, is_likely }
 import ./sequence
 import ./strain
+import ./weighing { max_layers }
+
+part proofs/midden
 
 // How much older the lagoon's water makes a shell look.
 pub const sea_offset = Measurement { age: 400, error: 20 }
@@ -11,7 +14,10 @@ pub const sea_offset = Measurement { age: 400, error: 20 }
 // The lab's standard error, which is the same for every sample.
 const lab_error = 20
 
-pub table Sample | title: Str      | is_from_sea: Bool | lab_age: Int {
+// Radiocarbon can't measure anything older than this.
+pub type LabAge = Int where 0 <= it <= 50_000
+
+pub table Sample | title: Str      | is_from_sea: Bool | lab_age: LabAge {
   stray          | "Stray shell"   | true              | 910
   coconut        | "Burnt coconut" | false             | 600
   pearl          | "Pearl shell"   | true              | 1100
@@ -26,7 +32,7 @@ pub const candlenut = Measurement { age: Sample.candlenut.lab_age, error: lab_er
 pub const meal_shell = Measurement { age: 1030, error: lab_error }
 
 // A sample with its result from the lab, which the reader may have changed.
-pub data Find { key sample: Sample, lab_age: Int }
+pub data Find { key sample: Sample, lab_age: LabAge }
 
 // A conflict holds the samples behind it, from the top down, and has no room for an estimate.
 pub type Dating = dated(List<Estimate>) | conflict(List<Sample>)
@@ -39,19 +45,70 @@ pub fn trench() -> List<Find> {
 }
 
 pub fn Find.corrected(self) -> Measurement {
+  claim never panics
+  claim result.age == @lab_age - (if @sample.is_from_sea { sea_offset.age } else { 0 })
+
   measured = Measurement { age: @lab_age, error: lab_error }
   if @sample.is_from_sea { measured.less(sea_offset) } else { measured }
 }
 
 pub fn Find.alone(self) -> Estimate { calibration.calibrate(@corrected()) }
 
+// Whether a find's own measurement allows this year.
+pub spec fn is_possible(find: Find, year: Int) -> Bool {
+  spec weights = calibration.weigh_years(find.corrected(), :wiggly)
+  0 <= year < weights.size and weights[year] > 0
+}
+
+// No year in this list, which runs from the top down, is later than one above it.
+pub spec fn go_back_in_time(years: [Int]) -> Bool {
+  every deeper in 0..years.size {
+    every higher in 0..deeper { years[deeper] <= years[higher] }
+  }
+}
+
+// Each find could be of its year, and no deeper one would be younger.
+pub spec fn are_dates_of(finds: [Find], years: [Int]) -> Bool {
+  years.size == finds.size
+    and (every depth, find in finds { is_possible(find, years[depth]) })
+    and go_back_in_time(years)
+}
+
+pub spec fn can_be_ordered(finds: [Find]) -> Bool {
+  any years: List<Int> { are_dates_of(finds, years) }
+}
+
+// Whether some dates that keep the order give the find at this depth this year.
+pub spec fn can_be(finds: [Find], depth: Int, year: Int) -> Bool {
+  any years: List<Int> { are_dates_of(finds, years) and years[depth] == year }
+}
+
+pub spec fn are_likely_dates(estimates: [Estimate], years: [Int]) -> Bool {
+  years.size == estimates.size
+    and (every depth, estimate in estimates { is_likely(estimate.weights, years[depth]) })
+    and go_back_in_time(years)
+}
+
+// The same, for dates that are likely at every depth.
+pub spec fn is_likely_in_order(estimates: [Estimate], depth: Int, year: Int) -> Bool {
+  any years: List<Int> { are_likely_dates(estimates, years) and years[depth] == year }
+}
+
 fn deepest_first(finds: [Find]) -> List<Weights> {
+  require finds.size <= max_layers
+
+  claim never panics
+  claim weighing.is_within_limits(result) and are_layers_of(result, finds)
+
   finds.reversed().map(find => calibration.weigh_years(find.corrected(), :wiggly))
 }
 
 // Dates finds that are listed from the top down, and gives their estimates in the same order.
 pub fn date(finds: [Find]) -> Dating {
-  claim (result is :dated(_)) == order.has_history(deepest_first(finds))
+  require finds.size <= max_layers
+
+  claim never panics
+  claim (result is :dated(_)) == can_be_ordered(finds)
   claim if result is :dated(estimates) {
     estimates.size == finds.size and every deeper in 0..estimates.size {
       every higher in 0..deeper {
@@ -60,8 +117,33 @@ pub fn date(finds: [Find]) -> Dating {
     }
   }
 
+  // No period spans an unlikely year, or one that the find's measurement or its depth rules out.
+  claim if result is :dated(estimates) {
+    every depth, estimate in estimates {
+      estimate.periods.size > 0 and periods.are_separate(estimate.periods) and every year: Int {
+        if covers(estimate.periods, year) {
+          is_likely(estimate.weights, year) and can_be(finds, depth, year)
+        }
+      }
+    }
+  }
+
+  // No likely year is dropped unless the likely years of the other finds leave no room for it.
+  claim if result is :dated(estimates) {
+    every depth, estimate in estimates {
+      every year: Int {
+        covers(estimate.periods, year) == is_likely_in_order(estimates, depth, year)
+      }
+    }
+  }
+
   layers = deepest_first(finds)
-  if sequence.combine(layers) is some(estimates) { return :dated(estimates.reversed()) }
+  proof dates_turn_over(finds, layers)
+  if sequence.combine(layers) is some(estimates) {
+    proof likely_dates_turn_over(estimates, estimates.reversed())
+    return :dated(estimates.reversed())
+  }
+
   clash = strain.clashing_layers(layers).reversed()
   :conflict(clash.map(layer => finds[finds.size - 1 - layer].sample))
 }
