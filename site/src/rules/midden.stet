@@ -94,6 +94,28 @@ pub spec fn is_likely_in_order(estimates: [Estimate], depth: Int, year: Int) -> 
   any years: List<Int> { are_likely_dates(estimates, years) and years[depth] == year }
 }
 
+// Like `are_dates_of`, but only the finds of the chosen samples count.
+pub spec fn are_dates_among(finds: [Find], chosen: [Sample], years: [Int]) -> Bool {
+  years.size == finds.size and every deeper, find in finds {
+    if chosen.has(find.sample) {
+      is_possible(find, years[deeper]) and every higher in 0..deeper {
+        if chosen.has(finds[higher].sample) { years[deeper] <= years[higher] }
+      }
+    }
+  }
+}
+
+pub spec fn can_be_ordered_among(finds: [Find], chosen: [Sample]) -> Bool {
+  any years: List<Int> { are_dates_among(finds, chosen, years) }
+}
+
+// No sample is listed twice.
+pub spec fn are_distinct(finds: [Find]) -> Bool {
+  every deeper in 0..finds.size {
+    every higher in 0..deeper { finds[deeper].sample != finds[higher].sample }
+  }
+}
+
 fn deepest_first(finds: [Find]) -> List<Weights> {
   require finds.size <= max_layers
 
@@ -137,6 +159,20 @@ pub fn date(finds: [Find]) -> Dating {
     }
   }
 
+  // The samples that a conflict names can't be put in order, even if the rest are ignored.
+  claim if result is :conflict(clash) {
+    not can_be_ordered_among(finds, clash) and every sample in clash {
+      any find in finds { find.sample == sample }
+    }
+  }
+
+  // No sample is named without cause: if it were set aside, the others that are named would fit.
+  claim if result is :conflict(clash) and are_distinct(finds) {
+    every blamed in clash {
+      can_be_ordered_among(finds, clash.filter(sample => sample != blamed))
+    }
+  }
+
   layers = deepest_first(finds)
   proof dates_turn_over(finds, layers)
   if sequence.combine(layers) is some(estimates) {
@@ -144,8 +180,10 @@ pub fn date(finds: [Find]) -> Dating {
     return :dated(estimates.reversed())
   }
 
-  clash = strain.clashing_layers(layers).reversed()
-  :conflict(clash.map(layer => finds[finds.size - 1 - layer].sample))
+  clash = strain.clashing_layers(layers)
+  samples = clash.reversed().map(layer => finds[finds.size - 1 - layer].sample)
+  proof clash_turns_over(finds, layers, clash, samples)
+  :conflict(samples)
 }
 
 pub fn trench_in_order() -> List<Estimate> {

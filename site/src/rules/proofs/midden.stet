@@ -49,3 +49,55 @@ proof fn likely_dates_turn_over(deepest_first: [Estimate], top_first: [Estimate]
     }
   }
 }
+
+proof fn clash_turns_over(finds: [Find], layers: [Weights], clash: [Int], samples: [Sample]) {
+  require are_layers_of(layers, finds), finds.size <= max_layers
+  require strain.are_positions(clash, layers.size), not strain.can_be_ordered(layers, clash)
+  require every blamed in clash {
+    strain.can_be_ordered(layers, clash.filter(layer => layer != blamed))
+  }
+
+  require samples == clash.reversed().map(layer => finds[finds.size - 1 - layer].sample)
+  claim not can_be_ordered_among(finds, samples)
+  claim if are_distinct(finds) {
+    every blamed in samples {
+      can_be_ordered_among(finds, samples.filter(sample => sample != blamed))
+    }
+  }
+
+  prove every layer in clash { samples.has(finds[finds.size - 1 - layer].sample) }
+  prove every years: List<Int> {
+    if are_dates_among(finds, samples, years) {
+      strain.is_history_of(layers, clash, years.reversed())
+    }
+  }
+
+  prove every at, blamed in samples {
+    if are_distinct(finds) {
+      can_be_ordered_among(finds, samples.filter(sample => sample != blamed))
+    }
+  } by {
+    choice_turns_over(
+      finds,
+      layers,
+      clash.filter(layer => layer != clash[clash.size - 1 - at]),
+      samples.filter(sample => sample != blamed),
+    )
+  }
+}
+
+proof fn choice_turns_over(finds: [Find], layers: [Weights], chosen: [Int], samples: [Sample]) {
+  require are_layers_of(layers, finds), finds.size <= max_layers
+  require every depth, find in finds {
+    if samples.has(find.sample) { chosen.has(finds.size - 1 - depth) }
+  }
+
+  require strain.can_be_ordered(layers, chosen)
+  claim can_be_ordered_among(finds, samples)
+
+  prove every years: List<Int> {
+    if strain.is_history_of(layers, chosen, years) {
+      are_dates_among(finds, samples, years.reversed())
+    }
+  }
+}
