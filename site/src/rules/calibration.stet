@@ -73,15 +73,20 @@ pub fn Estimate.year_count(self) -> Int { @periods.sum(period => period.length()
 
 // The first year by which the sample is as likely as not to have died.
 pub fn Estimate.middle_year(self) -> Int {
+  require 0 < @weights.size <= periods.max_years
+
+  claim never panics
   claim 0 <= result < @weights.size and 2 * @weights[..result + 1].sum() >= @weights.sum()
   claim result == 0 or 2 * @weights[..result].sum() < @weights.sum()
 
   total = periods.weight_from(@weights, 1)
   var so_far = 0
   for year, weight in @weights {
+    invariant so_far == @weights[..year].sum() and (year == 0 or 2 * so_far < total)
+
     so_far += weight
     if 2 * so_far >= total { return year }
   }
 
-  panic("an estimate has no years")
+  never
 }

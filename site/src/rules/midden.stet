@@ -1,5 +1,6 @@
 // What the researchers found. The site and all of its numbers are invented.
 import ./calibration { Estimate, Measurement }
+import ./curve
 import ./order
 import ./periods { Weights, covers, is_likely }
 import ./sequence
@@ -120,7 +121,8 @@ fn deepest_first(finds: [Find]) -> List<Weights> {
   require finds.size <= max_layers
 
   claim never panics
-  claim weighing.is_within_limits(result) and are_layers_of(result, finds)
+  claim are_layers_of(result, finds)
+  claim every weights in result { weights.size == curve.last_year + 1 }
 
   finds.reversed().map(find => calibration.weigh_years(find.corrected(), :wiggly))
 }
@@ -137,6 +139,10 @@ pub fn date(finds: [Find]) -> Dating {
         sequence.is_no_younger(estimates[deeper].periods, estimates[higher].periods)
       }
     }
+  }
+
+  claim if result is :dated(estimates) {
+    every estimate in estimates { estimate.weights.size == curve.last_year + 1 }
   }
 
   // No period spans an unlikely year, or one that the find's measurement or its depth rules out.

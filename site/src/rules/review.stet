@@ -1,7 +1,10 @@
 // Judges a trench that may have been disturbed, sample by sample.
 import ./calibration { Estimate }
-import ./midden { Dating, Find, Sample }
+import ./midden { Find, Sample }
+import ./periods
+import ./sequence
 import ./strain
+import ./weighing { max_layers }
 
 // In a conflict, the samples behind it are clashing and the rest are undated.
 pub type Standing = set_aside | fitting | strained | clashing | undated
@@ -13,33 +16,122 @@ pub fn in_use(finds: [Find], set_aside: [Sample]) -> List<Find> {
   finds.filter(find => not set_aside.has(find.sample))
 }
 
+// The samples that the page blames for a conflict.
+spec fn named_in(rows: [Row]) -> List<Sample> {
+  rows.filter(row => row.standing == :clashing).map(row => row.find.sample)
+}
+
 // Gives each find a row, from the top down.
 pub fn review(finds: [Find], set_aside: [Sample]) -> List<Row> {
-  claim if midden.date(in_use(finds, set_aside)) is :conflict(_) {
-    every row in result { row.combined is none }
+  require finds.size <= max_layers
+
+  spec in_play = finds.filter(find => not set_aside.has(find.sample))
+  spec fits = midden.can_be_ordered(in_play)
+  claim never panics
+  claim result.size == finds.size and every depth, row in result { row.find == finds[depth] }
+
+  // Every sample in use has an estimate if the order fits, and none has one if it doesn't.
+  claim every row in result {
+    if set_aside.has(row.find.sample) {
+      row.standing == :set_aside and row.combined is none and row.shift == 0
+    } else if fits {
+      row.standing is :fitting | :strained and row.combined is not none
+    } else {
+      row.standing is :clashing | :undated and row.combined is none and row.shift == 0
+    }
   }
 
-  used = in_use(finds, set_aside)
-  dating = midden.date(used)
-  undisturbed = in_use(used, [:stray])
-  baseline = midden.date(undisturbed)
+  // The samples in use are dated as if the others weren't there, and each row has its own estimate.
+  claim if midden.date(in_play) is :dated(estimates) {
+    every depth, row in result {
+      if row.combined is some(estimate) {
+        spec place = finds[..depth].count(find => not set_aside.has(find.sample))
+        in_play[place] == row.find and estimates[place] == estimate
+      }
+    }
+  }
+
+  // No row shows a deeper sample as younger.
+  claim every deeper in 0..result.size {
+    every higher in 0..deeper {
+      if result[deeper].combined is some(lower) and result[higher].combined is some(upper) {
+        sequence.is_no_younger(lower.periods, upper.periods)
+      }
+    }
+  }
+
+  // No row shows an unlikely year, or one that its own sample's measurement rules out.
+  claim every row in result {
+    if row.combined is some(estimate) {
+      estimate.periods.size > 0 and periods.are_separate(estimate.periods) and every year: Int {
+        if periods.covers(estimate.periods, year) {
+          periods.is_likely(estimate.weights, year) and midden.is_possible(row.find, year)
+        }
+      }
+    }
+  }
+
+  // A conflict always names some samples. They can't be put in order, but could be without any one.
+  claim fits == named_in(result).is_empty()
+  claim fits or not midden.can_be_ordered_among(in_play, named_in(result))
+  claim if midden.are_distinct(in_play) {
+    every blamed in named_in(result) {
+      midden.can_be_ordered_among(in_play, named_in(result).filter(sample => sample != blamed))
+    }
+  }
+
+  match midden.date(in_use(finds, set_aside)) {
+    :dated(estimates) => dated_rows(finds, set_aside, estimates)
+    :conflict(clash) => {
+      rows = conflict_rows(finds, set_aside, clash)
+      proof midden.same_samples_clash(in_play, clash, named_in(rows))
+      rows
+    }
+  }
+}
+
+fn conflict_rows(finds: [Find], set_aside: [Sample], clash: [Sample]) -> List<Row> {
+  proved require every sample in clash {
+    not set_aside.has(sample) and any find in finds { find.sample == sample }
+  }
+
+  claim every sample in clash { named_in(result).has(sample) }
+  claim every sample in named_in(result) { clash.has(sample) }
+
   finds.map(find => {
     if set_aside.has(find.sample) { return Row { find, standing: :set_aside } }
-    if dating is :conflict(clash) {
-      return Row { find, standing: if clash.has(find.sample) { :clashing } else { :undated } }
-    }
-
-    combined = estimate_of(find, used, dating) else panic("a sample in use has no estimate")
-    dated_row(find, combined, estimate_of(find, undisturbed, baseline))
+    Row { find, standing: if clash.has(find.sample) { :clashing } else { :undated } }
   })
 }
 
-fn estimate_of(find: Find, finds: [Find], dating: Dating) -> Estimate? {
-  :dated(estimates) = dating else return none
-  estimates[try finds.find(find)]
+fn dated_rows(finds: [Find], set_aside: [Sample], estimates: [Estimate]) -> List<Row> {
+  left_out = set_aside + [Sample.stray]
+  baseline = midden.date(in_use(finds, left_out))
+  List.filled_by(finds.size, depth => {
+    find = finds[depth]
+    if set_aside.has(find.sample) { return Row { find, standing: :set_aside } }
+    combined = estimates[place_of(depth, finds, set_aside)]
+    if find.sample != :stray and baseline is :dated(before) {
+      return dated_row(find, combined, before[place_of(depth, finds, left_out)])
+    }
+
+    dated_row(find, combined, none)
+  })
 }
 
-fn dated_row(find: Find, combined: Estimate, without_stray: Estimate?) -> Row {
+// Where the find at this depth comes among those in use.
+fn place_of(depth: Size, finds: [Find], set_aside: [Sample]) -> Size {
+  require depth < finds.size
+
+  spec used = finds.filter(find => not set_aside.has(find.sample))
+  claim never panics
+  claim result == finds[..depth].count(find => not set_aside.has(find.sample))
+  claim set_aside.has(finds[depth].sample) or (result < used.size and used[result] == finds[depth])
+
+  in_use(finds[..depth], set_aside).size
+}
+
+fn dated_row(find: Find, combined: Estimate, without_stray: read Estimate?) -> Row {
   is_strained = strain.is_strained(find.alone().weights, combined.weights)
   shift = without_stray.map(before => combined.middle_year() - before.middle_year()) else 0
   Row { find, standing: if is_strained { :strained } else { :fitting }, combined, shift }

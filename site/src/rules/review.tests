@@ -36,6 +36,15 @@ test "every sample can be set aside" {
   expect review(midden.trench(), Sample.all).all(row => row.standing == :set_aside)
 }
 
+test "two finds that are alike each get the estimate for their own depth" {
+  nut = Sample.candlenut.as_found()
+  finds = [nut, Sample.pearl.as_found(), nut]
+  :dated(estimates) = midden.date(finds) else panic("a conflict")
+  expect review(finds, []).filter_map(row => row.combined?.periods)
+    == estimates.map(it => it.periods)
+  expect_sound(finds, [])
+}
+
 fn expect_sound(finds: [Find], set_aside: [Sample]) {
   rows = review(finds, set_aside)
   for depth, find in finds {

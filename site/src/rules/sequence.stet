@@ -12,6 +12,10 @@ pub fn combine(layers: [Weights]) -> List<Estimate>? {
   claim never panics
   claim (result is not none) == order.has_history(layers)
   claim if result is some(estimates) { estimates.size == layers.size }
+  claim if result is some(estimates) {
+    every layer, estimate in estimates { estimate.weights.size == layers[layer].size }
+  }
+
   claim if result is some(estimates) { are_in_order(estimates) }
   claim if result is some(estimates) {
     every layer, estimate in estimates {

@@ -101,3 +101,32 @@ proof fn choice_turns_over(finds: [Find], layers: [Weights], chosen: [Int], samp
     }
   }
 }
+
+// It only matters which samples are named, and not how they're listed.
+pub proof fn same_samples_clash(finds: [Find], clash: [Sample], named: [Sample]) {
+  require every sample in clash { named.has(sample) }, every sample in named { clash.has(sample) }
+  claim can_be_ordered_among(finds, clash) == can_be_ordered_among(finds, named)
+  claim every blamed in named {
+    if can_be_ordered_among(finds, clash.filter(sample => sample != blamed)) {
+      can_be_ordered_among(finds, named.filter(sample => sample != blamed))
+    }
+  } by {
+    fewer_fit_too(
+      finds,
+      clash.filter(sample => sample != blamed),
+      named.filter(sample => sample != blamed),
+    )
+  }
+
+  fewer_fit_too(finds, clash, named)
+  fewer_fit_too(finds, named, clash)
+}
+
+proof fn fewer_fit_too(finds: [Find], more: [Sample], fewer: [Sample]) {
+  require every sample in fewer { more.has(sample) }
+  claim if can_be_ordered_among(finds, more) { can_be_ordered_among(finds, fewer) }
+
+  prove every years: List<Int> {
+    if are_dates_among(finds, more, years) { are_dates_among(finds, fewer, years) }
+  }
+}
