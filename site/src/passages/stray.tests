@@ -1,3 +1,4 @@
+import random
 import test_tabs { BrowserTab, css, open_tab, wait }
 import ../rules/trench_checks
 
@@ -114,6 +115,101 @@ test "the keys move a sample too, and Escape leaves it where it was" {
   for _ in 0..5 { tab.press("down") }
   tab.press("space")
   expect order_shown(tab)[5] == "Stray shell" and ranges(tab)[4] == "AD 1354–1381"
+}
+
+fn move_by_keys(tab: BrowserTab, sample: Sample, places: Int) {
+  tab.press_in("Move {sample.title}", "space")
+  for _ in 0..places.abs() {
+    tab.press(if places > 0 { "down" } else { "up" })
+  }
+
+  tab.press("space")
+}
+
+test "a conflict that takes four samples names them all, and no others" {
+  tab = open_tab("/")
+  move_by_keys(tab, :stray, 2)
+  move_by_keys(tab, :clam, 1)
+  expect heading(tab) == "Conflict: no dates fit this order"
+  expect tab.has_text(
+    css(".verdict"),
+    "puts the pearl shell, the stray shell, the oven charcoal and the giant clam in this order.",
+  )
+  expect tab.count(css("#stray .badge")) == 4
+  expect tab.count(css("#stray .layer-coconut .badge, #stray .layer-candlenut .badge")) == 0
+}
+
+// Checks the words and the bars of one row, and its badge.
+fn expect_shown(tab: BrowserTab, row: Row) {
+  within = "#stray .layer-{row.find.sample.name}"
+  shown = (row.combined else row.find.alone()).periods
+  text = tab.texts(css("{within} .ranges")).join("")
+  expect text.starts_with("On its own: ") == (row.combined is none)
+
+  written = text.cut_text("AD ").1 else panic("a row has no years")
+  expect written.replace(" or ", ", ")
+    == shown
+      .map(period => {
+        if period.first == period.last { "{period.first}" } else { "{period.first}–{period.last}" }
+      })
+      .join(", ")
+
+  expect tab.count(css("{within} .bar")) == shown.size
+  for at, period in shown {
+    bar = css("{within} .bar:nth-of-type({at + 1})")
+    expect tab.attribute(bar, "x") == "{period.first}"
+    expect tab.attribute(bar, "width") == "{period.last + 1 - period.first}"
+  }
+
+  expect tab.texts(css("{within} .badge")).join("") == match row.standing {
+    :set_aside => "Set aside"
+    :strained => "Strained"
+    :clashing => "In conflict"
+    :fitting | :undated => ""
+  }
+}
+
+// The claims stop at the rows, so this is what ties them to the screen.
+test "after any moves, ticks and slides, the page shows the rows of the trench that it's left with" {
+  set_time_limit(120s)
+  tab = open_tab("/")
+  var rng = random.new(2), headings = Set<Text>()
+  var trench = [Sample.stray.as_found()] + midden.trench(), unticked = List<Sample>()
+  for _ in 0..40 {
+    depth = rng.below(trench.size)
+    sample = trench[depth].sample
+    match rng.below(4) {
+      0 => {
+        tab.click("Use {sample.title}")
+        if unticked.find(sample) is some(at) {
+          _ = unticked.remove(at)
+        } else {
+          unticked.push(sample)
+        }
+      }
+      1 => {
+        lab_age = [840, 880, 1000, 1170][rng.below(4)]
+        tab.type("Stray shell’s lab result", "{lab_age}")
+        trench =
+          trench.map(find => if find.sample == :stray { Find { ..find, lab_age } } else { find })
+      }
+      else => {
+        to = rng.below(trench.size)
+        move_by_keys(tab, sample, to - depth)
+        moved = trench.remove(depth)
+        trench.insert(to, moved)
+      }
+    }
+
+    rows = review.review(trench, unticked)
+    expect order_shown(tab) == trench.map(find => Text(find.sample.title))
+    for row in rows { expect_shown(tab, row) }
+    expect heading(tab).starts_with("Conflict") == rows.any(row => row.standing == :clashing)
+    _ = headings.add(heading(tab))
+  }
+
+  // The walk has to reach agreement, strain and a conflict, or it would show little.
+  expect headings.size >= 3 and headings.has("Conflict: no dates fit this order")
 }
 
 test "every layer's strip lines up with the years that are written under the trench" {

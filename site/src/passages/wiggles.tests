@@ -53,6 +53,19 @@ test "no setting runs off the curve" {
   expect weights[curve.first_year] == 0 and weights[curve.last_year] == 0
 }
 
+test "every age on the slider has a period, and just the years within three standard errors" {
+  (lab_error, shape) = (each(error_limits.least, 27, error_limits.most), each(Curve.all))
+  variance = F64(lab_error * lab_error + 8 * 8)
+  for lab_age in age_limits.least..=age_limits.most {
+    found = calibration.calibrate(Measurement { age: lab_age, error: lab_error }, against: shape)
+    expect not found.periods.is_empty() and found.weights[..800].sum() == 0
+    for year in 800..=1800 {
+      miss = shape.age_in(year) - F64(lab_age)
+      expect (found.weights[year] > 0) == (miss * miss <= 9.0 * variance)
+    }
+  }
+}
+
 test "the labels, the curve's highlights and the hills are where their numbers say" with test_tabs {
   tab = open_tab("/")
   (field, label) = (css("#wiggles .field"), css("#wiggles .age-label", text: "800"))

@@ -193,6 +193,8 @@ pub fn date(finds: [Find]) -> Dating {
 }
 
 pub fn trench_in_order() -> List<Estimate> {
+  claim date(trench()) == :dated(result)
+
   :dated(estimates) = date(trench()) else panic("the undisturbed trench has a conflict")
   estimates
 }
