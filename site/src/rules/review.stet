@@ -28,6 +28,7 @@ pub fn review(finds: [Find], set_aside: [Sample]) -> List<Row> {
   spec in_play = finds.filter(find => not set_aside.has(find.sample))
   spec fits = midden.can_be_ordered(in_play)
   claim never panics
+  claim terminates
   claim result.size == finds.size and every depth, row in result { row.find == finds[depth] }
 
   // Every sample in use has an estimate if the order fits, and none has one if it doesn't.
