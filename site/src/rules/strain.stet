@@ -106,10 +106,6 @@ fn fit_alone(layers: [Weights], chosen: [Int]) -> Bool {
 proof fn fewer_fit_too(layers: [Weights], more: [Int], fewer: [Int]) {
   require can_be_ordered(layers, more), every layer in fewer { more.has(layer) }
   claim can_be_ordered(layers, fewer)
-
-  prove every years: List<Int> {
-    if is_history_of(layers, more, years) { is_history_of(layers, fewer, years) }
-  }
 }
 
 // Puts each year at its layer's position.

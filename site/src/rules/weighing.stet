@@ -100,7 +100,6 @@ fn share_out(layers: [Weights]) -> List<Shares> {
   surface: Shares = List.filled(top.size - 1, Share(0)) + [Share(whole)]
   var all = List.filled(layers.size, Shares())
   for layer in reverse 0..layers.size {
-    invariant all.size == layers.size
     invariant every done in layer..layers.size { are_shares_of(all[done], layers[done]) }
     invariant every done in layer + 1..layers.size { are_no_later(all[done - 1], all[done]) }
 

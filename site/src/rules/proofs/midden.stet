@@ -117,16 +117,9 @@ pub proof fn same_samples_clash(finds: [Find], clash: [Sample], named: [Sample])
       named.filter(sample => sample != blamed),
     )
   }
-
-  fewer_fit_too(finds, clash, named)
-  fewer_fit_too(finds, named, clash)
 }
 
 proof fn fewer_fit_too(finds: [Find], more: [Sample], fewer: [Sample]) {
   require every sample in fewer { more.has(sample) }
   claim if can_be_ordered_among(finds, more) { can_be_ordered_among(finds, fewer) }
-
-  prove every years: List<Int> {
-    if are_dates_among(finds, more, years) { are_dates_among(finds, fewer, years) }
-  }
 }

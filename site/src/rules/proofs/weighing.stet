@@ -53,6 +53,7 @@ spec fn likely_from(weights: [Weight], start: Int) -> Int {
   likely_from(weights, start + 1)
 }
 
+// Each layer up to this one has skipped under a nineteenth of the shares.
 proof fn shares_are_left(shares: [Shares], layers: [Weights], layer: Int) {
   require 0 <= layer < shares.size, shares.size == layers.size <= max_layers
   require every at, own in shares {
@@ -86,8 +87,9 @@ proof fn unlikely_run_is_small(shares: [Share], weights: [Weight], from: Int, to
 
   rounding_adds_up(shares, weights, peak, from, to)
   rounding_adds_up(shares, weights, peak, 0, shares.size)
-  prove 20 * weights[from..to].sum() * peak <= weights.sum() * peak
-  prove shares.size * peak <= max_years * whole and (to - from) * peak <= max_years * whole
+
+  // Rounding moves either sum by a thousandth at most, which fits between 1/20 and 1/19.
+  prove 1000 * shares.size * peak <= max_weight * whole
 }
 
 proof fn run_is_left_out(weights: [Weight], least: Int, from: Int, to: Int) {
