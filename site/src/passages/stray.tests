@@ -85,6 +85,14 @@ test "with every sample set aside there's no order, until a scene puts them back
   expect tab.count(css("#stray .combined")) == 6
 }
 
+test "it takes two samples in use to make an order" {
+  tab = open_tab("/")
+  for sample in Sample.all[2..] { tab.click("Use {sample.title}") }
+  expect heading(tab) == "The layers and the lab agree"
+  tab.click("Use Stray shell")
+  expect heading(tab) == "There is no order to use"
+}
+
 test "the shell can be dragged down a layer" {
   tab = open_tab("/")
   shell = css("#stray .layer-stray .soil")
@@ -139,7 +147,7 @@ test "a conflict that takes four samples names them all, and no others" {
   expect tab.count(css("#stray .layer-coconut .badge, #stray .layer-candlenut .badge")) == 0
 }
 
-// Checks the words and the bars of one row, and its badge.
+// Checks one row's words, drawing and notes.
 fn expect_shown(tab: BrowserTab, row: Row) {
   within = "#stray .layer-{row.find.sample.name}"
   shown = (row.combined else row.find.alone()).periods
@@ -161,6 +169,12 @@ fn expect_shown(tab: BrowserTab, row: Row) {
     expect tab.attribute(bar, "width") == "{period.last + 1 - period.first}"
   }
 
+  // Each period is a hill of its own, so no gap is filled in.
+  hills = tab.attribute(css("{within} .likely"), "d") else ""
+  expect hills.words().list().filter(step => step.ends_with(",0")).join(" ")
+    == shown.map(period => "M{period.first},0 L{period.last + 1},0").join(" ")
+
+  expect tab.count(css("{within} .shift")) == if row.shift.abs() >= 10 { 1 } else { 0 }
   expect tab.texts(css("{within} .badge")).join("") == match row.standing {
     :set_aside => "Set aside"
     :strained => "Strained"

@@ -37,6 +37,12 @@ test "the sea's offset makes a shell younger and less certain" {
   expect shell.less(Measurement { age: 400, error: 40 }) == Measurement { age: 630, error: 50 }
 }
 
+test "a corrected error is rounded to the nearest year" {
+  // These are the square roots of 800 and of 2,000, which are 28.3 and 44.7.
+  shell = Measurement { age: 1030, error: 20 }
+  expect [20, 40].map(error => shell.less(Measurement { age: 400, error }).error) == [28, 45]
+}
+
 test "measurements agree up to two standard errors apart, in either direction" {
   nut = Measurement { age: 600, error: 30 }
   agreeing = [499, 500, 700, 701].map(age => nut.agrees_with(Measurement { age, error: 40 }))

@@ -32,6 +32,18 @@ test "a sample that's set aside has no say, and the rest keep their own estimate
   expect rows.map(row => row.combined is none) == [false, true, false, false, false, true]
 }
 
+test "a shift is measured against the same samples, less the stray shell" {
+  rows = review(with_stray_at_bottom(910), [:candlenut])
+  without = review(midden.trench().filter(find => find.sample != :candlenut), [])
+  for before in without {
+    row = rows.first_where(row => row.find == before.find) else panic("a sample has no row")
+    expect row.combined?.middle_year() == before.combined.map(it => it.middle_year() + row.shift)
+  }
+
+  // So without the stray shell nothing is pushed, whatever else is set aside.
+  expect review(with_stray_at_bottom(910), [:stray, each(Sample.all)]).all(row => row.shift == 0)
+}
+
 test "every sample can be set aside" {
   expect review(midden.trench(), Sample.all).all(row => row.standing == :set_aside)
 }
