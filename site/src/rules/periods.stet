@@ -96,6 +96,7 @@ proof fn lower_cutoff_keeps_more(weights: [Weight], low: Int, high: Int) {
 
 // Rules out every year but the likely ones.
 pub fn keep_likely(weights: [Weight]) -> Weights {
+  claim 100 * result.sum() >= 95 * weights.sum()
   claim result.size == weights.size
   claim every year in 0..weights.size {
     result[year] == if is_likely(weights, year) { weights[year] } else { 0 }
@@ -107,7 +108,12 @@ pub fn keep_likely(weights: [Weight]) -> Weights {
     lower_cutoff_keeps_more(weights, cutoff + 1, weight + 1)
   }
 
-  weights.map(weight => if weight >= cutoff { weight } else { 0 })
+  kept: Weights = weights.map(weight => if weight >= cutoff { weight } else { 0 })
+  prove every year in 0..weights.size + 1 {
+    kept[..year].sum() == weights[..year].filter(weight => weight >= cutoff).sum()
+  }
+
+  kept
 }
 
 // The unlikely years between each period and the next.
