@@ -14,9 +14,10 @@ It's written in Stet, whose pages are experimental. It has only been tried in Ch
     stet run --watch    # serves it at http://127.0.0.1:8080, and needs Node 22.15 or later
     stet test
     stet prove
+    stet build slow/every_trench.stet && tmp/every_trench
     stet release        # writes the site to site/dist
 
-In site/src, rules/ has the model and its claims, parts/ has the charts, and passages/ has the story.
+In site/src, rules/ has the model and its claims, rules/proofs/ has the longer lemmas, parts/ has the charts, and passages/ has the story.
 
 ## The rules that it keeps
 
@@ -30,25 +31,48 @@ The brief leaves some words open, so the page decides them, and tells its reader
 - The **likely** years are the likeliest ones that hold 95% of the chance. Even one unlikely year is a gap.
 - Two layers may share a year, so their ranges may overlap.
 - In a stack, a likely year is dropped if no likely years of the other layers fit with it. So a combined range can hold a little less than 95%.
+- If several groups of samples clash, only one is named at a time.
 - A sample is **strained** if its agreement with its own measurement is under 60%.
 
 ## What's proved
 
-These hold for whatever weights the years are given, in calls that return.
+The proofs take each sample's own weights as given, so "possible" means that a year has some weight. They hold whatever the floating point gives.
 
-- A lone sample's periods have every likely year and no other. They're whole years, in order, with at least a year between any two. The likely years hold at least 95% of the weight, and would hold less without the lightest of them.
-- A stack gets a combined estimate exactly when some choice of possible years keeps its order. Otherwise no row of the crab's trench has one.
-- In a combined estimate, every sample has a period, and its periods are separate and have only likely years. Each of those years is in some full set of dates that keeps the order.
+**One sample**
+
+- Its periods have every likely year and no other. They're whole years, in order, with at least a year between any two, and the gaps that are listed are the years between them.
+- The likely years hold at least 95% of the weight, and a year is only likely if the likelier ones hold less than that.
+- A period's percentage is within half a point of its share of the weight.
+
+**A stack,** in the third passage, the fourth and the ending
+
+- It gets a combined estimate exactly when some choice of possible years keeps its order.
+- Every sample then has a period. Its periods are separate and have only likely years, and each of those years is in some full set of possible dates that keeps the order.
+- A year is reported exactly when it's in a set of dates that keeps the order and is likely in every layer. There always is such a set, even after the weights are rounded, so dropping years never empties a layer.
 - A deeper sample's reported years neither start nor end later than those of any sample above it.
-- The guessing game keeps no guess that makes a deeper sample younger.
 
-Dropping likely years from a stack can't leave a layer with none, by an argument in rules/sequence.stet. That isn't proved. It's checked on every call, and the call would panic.
+**The crab's trench**
+
+- Each sample has a row, in the trench's order. If the samples in use fit that order, each has its own estimate, worked out as if the others weren't there. A sample that's set aside has none.
+- If they don't fit, no row has an estimate, and some samples are marked as in conflict. Those really can't be put in order, and the rest of them could be without any one. That last part needs each sample to be listed once.
+- Working out the rows always ends and never panics, for up to 19 samples with lab ages from 0 to 50,000. Those limits are checked as the page runs. It has six samples.
+
+**The guessing game**
+
+- A guess is counted as fitting, and kept, exactly when it makes no deeper sample younger. Otherwise one of its layers is marked as too young.
+- Each year holds as many of the raffle's tickets as it has weight, so no ticket gives a year that's ruled out.
+
+The proofs stop at these values, and say nothing of what a view does with them. Apart from the dating of a stack and its rows, they're about calls that return.
 
 ## What's only tested
 
-- The weights themselves, which use floating point: the curve, the bell around a measurement, the sea's correction and the weighing of a stack. A stack's weights, and which years it finally reports, are compared with a model that lists every history. The page's own figures were compared with a separate calculation.
-- The percentages, strain, the "pushed" years, and which samples a conflict names. If several groups of samples clash, only one is named at a time.
-- That each row gets its own sample's estimate, and all that the page draws and says. Page tests read back the ranges and the drawings, and cover dragging, touch, the keys, interrupted gestures and narrow screens.
+- **A sample's own weights:** the curve, the bell around a measurement, the limit of three standard errors and the error of the sea's correction. The page's own figures were compared with a separate calculation.
+- **A stack's weights,** and so which of its possible years are the likely ones. They're compared with a model that lists every history, and with a plain calculation on real measurements and on 19 layers.
+- **How much a combined range holds.** slow/every_trench.stet tries all 540,000 trenches that a reader can make, and finds at least 92.7% in each. It takes a few minutes, so `stet test` tries 3,000 of them.
+- **Strain and the "pushed" years.**
+- **All that the page draws and says,** including the years in a conflict's reason, and that moving, ticking and sliding change the trench as they should. Page tests read back the ranges and the drawings, and cover dragging, touch, the keys, interrupted gestures and narrow screens.
+
+That the undisturbed trench has no conflict is tested, and checked as the page runs.
 
 ## Stet's parts
 
