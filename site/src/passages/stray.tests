@@ -111,6 +111,24 @@ test "the shell can be dragged down a layer" {
   expect ranges(tab)[..2] == ["AD 1406–1418", "AD 1404–1415"]
 }
 
+test "a shell that's dragged steadily to the bottom stays there, though the rows' words wrap" {
+  set_time_limit(120s)
+  tab = open_tab("/")
+  tab.resize(1000, 1100)
+  tab.hover(css("#ending h2"))
+  tab.point_at(css("#stray .layer-stray .soil"), 20.0, 50.0)
+  tab.pointer_down()
+  tab.point_at(css("#stray .layers"), 20.0, 100.0)
+  for y in [430.0, 440.0, 450.0, 460.0] {
+    tab.point_at(css("#stray .layers"), 20.0, y)
+    wait(50ms)
+    expect tab.texts(css("#stray .layer-charcoal .ranges")) == ["AD 1354–1381"]
+  }
+
+  tab.pointer_up()
+  expect order_shown(tab)[5] == "Stray shell"
+}
+
 test "the keys move a sample too, and Escape leaves it where it was" {
   tab = open_tab("/")
   tab.press_in("Move Stray shell", "space")
