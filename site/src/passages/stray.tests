@@ -129,6 +129,29 @@ test "a shell that's dragged steadily to the bottom stays there, though the rows
   expect order_shown(tab)[5] == "Stray shell"
 }
 
+fn row_heights(tab: BrowserTab) -> List<F64> {
+  tab.bounding_boxes(css("#stray .layer")).map(box => box.height.round()).sorted()
+}
+
+// The place under the pointer depends on the rows' heights, so they mustn't depend on that place.
+test "no row changes its height while a sample is held, whatever the window and the dates" {
+  set_time_limit(120s)
+  tab = open_tab("/")
+  tab.resize(each(320, 390, 660, 1000), 1100)
+  for scene in Scene.all {
+    tab.click(scene.title)
+    before = row_heights(tab)
+    tab.press_in("Move Stray shell", "space")
+    for _ in 0..5 {
+      tab.press(if scene.is_on_top { "down" } else { "up" })
+      expect row_heights(tab) == before
+    }
+
+    expect order_shown(tab)[if scene.is_on_top { 5 } else { 0 }] == "Stray shell"
+    tab.press("space")
+  }
+}
+
 test "the keys move a sample too, and Escape leaves it where it was" {
   tab = open_tab("/")
   tab.press_in("Move Stray shell", "space")
