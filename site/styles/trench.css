@@ -2,6 +2,7 @@
 .layers { display: grid; gap: 0; margin: 0; padding: 0; list-style: none }
 .layers > li { display: block; margin: 0; padding: 0; border: 0; border-radius: 0; background: none }
 .layer, .trench-edge { display: grid; grid-template-columns: var(--soil-width) minmax(0, 1fr); gap: var(--soil-gap) }
+.layer { grid-template-rows: minmax(0, 1fr) }
 
 .trench-edge { font-size: .8rem; color: var(--soft-ink) }
 .trench-edge > span { padding-block: .2rem .5rem; font-weight: 600 }
@@ -34,12 +35,12 @@
 .token { display: grid; flex: none; place-items: center; width: 2.4rem; height: 2.4rem; border-radius: 50%; background: #fbf1dc; color: #5b3f22 }
 .token svg { width: 1.4rem; height: 1.4rem }
 
-.dates { display: grid; align-content: space-between; border-top: 1px solid var(--hairline) }
-.summary { display: flex; flex-wrap: wrap; align-items: center; gap: 0 .6rem; min-height: 1.75rem }
+.dates { display: flex; flex-direction: column; justify-content: space-between; overflow-y: clip; border-top: 1px solid var(--hairline) }
+.summary { display: flex; flex: none; flex-wrap: wrap; align-items: center; gap: 0 .6rem; min-height: 1.75rem }
 .ranges { margin: 0 auto 0 0; font-size: .85rem; font-variant-numeric: tabular-nums; color: var(--soft-ink) }
 .ranges span { white-space: nowrap }
 .ranges.combined { font-size: .95rem; font-weight: 700; color: var(--lagoon) }
-.years { position: relative; height: 3.2rem }
+.years { position: relative; height: 3.2rem; min-height: 0 }
 .years .hills { transition: fill .4s }
 .years.alone .hills { fill: var(--driftwood) }
 

@@ -18,16 +18,20 @@ fn icon_of(sample: Sample) -> icons.Drawing {
 }
 
 // With a `combined` estimate, the sample's own is only outlined. `notes` go beside the years, and
-// `marks` are laid over the strip.
+// `marks` are laid over the strip. With a `height`, in pixels, the strip gives way to the words.
 pub view Layer(
   find: Find,
   combined: Estimate?,
+  height: F64? = none,
   notes: view() = view() {},
   marks: view() = view() {},
 ) {
   live alone = find.alone()
 
-  <div class="layer layer-{find.sample.name}">
+  <div
+    class="layer layer-{find.sample.name}"
+    style.height={if height is some(pixels) { "{pixels}px" } else { none }}
+  >
     <div class="soil">
       <span class="token"><Icon name={icon_of(find.sample)}/></span>
       <div>

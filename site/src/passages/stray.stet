@@ -1,4 +1,5 @@
 // The fourth passage, in which one shell out of place strains the sequence or breaks it.
+import page
 import extra/sortable
 import ../parts/layer { Layer, Trench }
 import ../parts/slider { Limits, Slider }
@@ -59,6 +60,7 @@ pub view Passage() {
   // The dates follow a sample while it's held, so they always suit the order that's on the screen.
   live shown = after_move(@finds, @board.planned)
   live rows = review.review(@shown, @set_aside)
+  live is_moving = @board.is_pressed or @board.holding is not none
 
   <section id="stray" class="passage">
     <div class="story">
@@ -73,7 +75,9 @@ pub view Passage() {
       <Trench>
         <sortable.Column board={@board} index={0} class="layers" label="Samples, from the top down">
           view row(find) {
-            if @rows.first_where(row => row.find == find) is some(row) { <SampleRow row={row}/> }
+            if @rows.first_where(row => row.find == find) is some(row) {
+              <SampleRow row={row} keeps_height={@is_moving}/>
+            }
           }
         </sortable.Column>
       </Trench>
@@ -82,8 +86,22 @@ pub view Passage() {
   </section>
 }
 
-view SampleRow(row: Row) {
-  <Layer find={row.find} combined={row.combined}>
+// A row keeps its height during a move. If it grew as its words wrapped, the pointer would be over
+// another place, and the held sample would jump back and forth.
+view SampleRow(row: Row, keeps_height: Bool) {
+  var height: F64? = none
+
+  task measure {
+    restart on keeps_height
+
+    @height = if keeps_height {
+      page.rect("#stray .layer-{row.find.sample.name}")?.height
+    } else {
+      none
+    }
+  }
+
+  <Layer find={row.find} combined={row.combined} height={@height}>
     view notes() {
       <Standing row={row}/>
       <label class="use">

@@ -147,8 +147,10 @@ test "no row changes its height while a sample is held, whatever the window and 
       expect row_heights(tab) == before
     }
 
-    expect order_shown(tab)[if scene.is_on_top { 5 } else { 0 }] == "Stray shell"
+    // After the drop, each row has room for its words and all of its strip.
     tab.press("space")
+    expect order_shown(tab)[if scene.is_on_top { 5 } else { 0 }] == "Stray shell"
+    expect tab.bounding_boxes(css("#stray .strip")).all(strip => strip.height > 51.0)
   }
 }
 
