@@ -41,6 +41,16 @@ test "halfway down, it pushes the layers under it earlier" {
   expect tab.texts(css("#stray .shift")) == ["Pushed 45 years earlier", "Pushed 20 years earlier"]
 }
 
+test "a sample whose two periods stay put, and about as likely as before, isn't said to be pushed" {
+  tab = open_tab("/")
+  for sample in Sample.all[1..5] { tab.click("Use {sample.title}") }
+  tab.type("Stray shell’s lab result", "898")
+
+  // The shell only takes the charcoal's two periods from 47% and 48% to 49% and 46%.
+  expect ranges(tab)[5] == "AD 1251–1274 or 1354–1381"
+  expect tab.texts(css("#stray .shift")) == []
+}
+
 test "a conflict is reported with its reason, and nothing combined is written or drawn" {
   tab = open_tab("/")
   combined = css("#stray .combined, #stray .years:not(.alone), #stray .shift")

@@ -18,6 +18,16 @@ test "a stray shell at the bottom strains the layers above it, and makes them la
   expect rows.map(row => row.shift) == [0, 28, 55, 80, 104, 0]
 }
 
+test "a sample is pushed if nearly half of its chance moves to a later period" {
+  above: List<Sample> = [:pearl, :clam, :coconut, :candlenut, :charcoal]
+  finds = above.map(sample => sample.as_found()) + [Find { sample: :stray, lab_age: 980 }]
+  nut = review(finds, [])[3]
+
+  // Without the shell it's in 1276–1296. With it, 42% of its chance is a century later.
+  expect (nut.combined?.periods else []).map(period => period.first) == [1279, 1383]
+  expect 40 <= nut.shift <= 50
+}
+
 test "a conflict leaves every sample without a combined estimate" {
   rows = review(with_stray_at_bottom(840), [])
   expect rows.map(row => row.standing)
