@@ -2,6 +2,7 @@
 // They aren't in a .tests file because slow/every_trench.stet shares them with review.tests.
 import ./curve
 import ./midden { Find }
+import ./periods { Weight }
 import ./review { Row }
 
 // The ends of the stray shell's slider.
@@ -31,7 +32,9 @@ fn can_be_ordered(finds: [Find]) -> Bool {
 // Says what's wrong with the rows of these finds, if anything is.
 pub fn fault_in(finds: [Find], rows: [Row]) -> Text? {
   if rows.map(row => row.find) != finds { return "the rows aren't the finds" }
-  if can_be_ordered(finds) { fault_in_dates(rows) } else { fault_in_conflict(rows) }
+  if not can_be_ordered(finds) { return fault_in_conflict(rows) }
+  if fault_in_dates(rows) is some(fault) { return fault }
+  fault_in_shifts(rows)
 }
 
 fn fault_in_conflict(rows: [Row]) -> Text? {
@@ -70,3 +73,33 @@ fn fault_in_dates(rows: [Row]) -> Text? {
 
   none
 }
+
+fn fault_in_shifts(rows: [Row]) -> Text? {
+  others = rows.filter(row => row.find.sample != :stray)
+  :dated(before) = midden.date(others.map(row => row.find)) else return "the stray shell is needed"
+  for depth, row in others {
+    name = row.find.sample.title
+    after = row.combined else return "{name} has no estimate"
+    moved = years_moved(before[depth].weights, after.weights)
+    if (F64(row.shift) - moved).abs() > 1.0 {
+      return "{name} is pushed {row.shift} years, but its chance has moved {moved.to_fixed(1)}"
+    }
+  }
+
+  none
+}
+
+// How far a sample's chance has moved. It adds up the chance that has crossed each New Year, going
+// forward, less what has crossed it going back.
+fn years_moved(before: [Weight], after: [Weight]) -> F64 {
+  (total_before, total_after) = (F64(before.sum()), F64(after.sum()))
+  var crossed = 0.0, moved = 0.0
+  for year in 0..before.size {
+    crossed += F64(before[year]) / total_before - F64(after[year]) / total_after
+    moved += crossed
+  }
+
+  moved
+}
+
+expect years_moved([1, 0, 0, 1], [0, 0, 0, 5]) == 1.5 and years_moved([0, 0, 3], [7, 0, 0]) == -2.0
