@@ -57,7 +57,7 @@ view Method() {
         "Two layers may share a year. Each hill is scaled to fill its own row, so heights can’t be compared between rows or colors."
       </li>
       <li>
-        "A sample is strained if the years left to it suit its result less than 60% as well as its own years do. “Pushed” compares its middle year with and without the stray shell."
+        "A sample is strained if the years left to it suit its result less than 60% as well as its own years do. “Pushed” compares the average of its years with and without the stray shell."
       </li>
       <li>
         "Real studies use a separate curve for the ocean and a local correction whose error all the shells share. They also model when a site began and ended. Here, one number stands for the sea, and each shell’s error is its own."

@@ -30,7 +30,7 @@ test "down a burrow, it strains the sequence and pushes the other dates later" {
   ]
   expect tab.has_text(css(".verdict"), "the pearl shell, the giant clam and the stray shell into")
   expect tab.texts(css("#stray .badge")) == ["Strained", "Strained", "Strained"]
-  expect tab.texts(css("#stray .layer-charcoal .shift")) == ["Pushed 104 years later"]
+  expect tab.texts(css("#stray .layer-charcoal .shift")) == ["Pushed 105 years later"]
 }
 
 test "halfway down, it pushes the layers under it earlier" {
@@ -38,7 +38,7 @@ test "halfway down, it pushes the layers under it earlier" {
   tab.press_in("Move Stray shell", "space")
   for key in ["down", "down", "space"] { tab.press(key) }
   expect ranges(tab)[3] == "AD 1286–1304 or 1324–1327"
-  expect tab.texts(css("#stray .shift")) == ["Pushed 45 years earlier", "Pushed 20 years earlier"]
+  expect tab.texts(css("#stray .shift")) == ["Pushed 43 years earlier", "Pushed 20 years earlier"]
 }
 
 test "a sample whose two periods stay put, and about as likely as before, isn't said to be pushed" {

@@ -71,22 +71,29 @@ pub fn Estimate.percent_in(self, period: Period) -> Int {
 // How many years the periods have between them.
 pub fn Estimate.year_count(self) -> Int { @periods.sum(period => period.length()) }
 
-// The first year by which the sample is as likely as not to have died.
-pub fn Estimate.middle_year(self) -> Int {
-  require 0 < @weights.size <= periods.max_years
+// The average of the years, each counted by its weight, to the nearest year. It may be in a gap, so
+// it's only for comparing estimates.
+pub fn Estimate.mean_year(self) -> Int {
+  require @weights.size <= curve.last_year + 1 and @weights.sum() > 0
 
   claim never panics
-  claim 0 <= result < @weights.size and 2 * @weights[..result + 1].sum() >= @weights.sum()
-  claim result == 0 or 2 * @weights[..result].sum() < @weights.sum()
+  claim 0 <= result <= curve.last_year
+  claim (result * @weights.sum() - weighted_years(@weights, @weights.size)).abs() * 2
+    <= @weights.sum()
 
-  total = periods.weight_from(@weights, 1)
-  var so_far = 0
+  var total = 0, weighted = 0
   for year, weight in @weights {
-    invariant so_far == @weights[..year].sum() and (year == 0 or 2 * so_far < total)
+    invariant total == @weights[..year].sum() and 0 <= total <= year * max_weight
+    invariant weighted == weighted_years(@weights, year)
+      and 0 <= weighted <= curve.last_year * total
 
-    so_far += weight
-    if 2 * so_far >= total { return year }
+    total += weight
+    weighted += year * weight
   }
 
-  never
+  (2 * weighted + total) / (2 * total)
+}
+
+spec fn weighted_years(weights: [Weight], end: Int) -> Int {
+  range_list(0, end).sum(year => year * weights[year])
 }

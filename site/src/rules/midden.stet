@@ -145,6 +145,10 @@ pub fn date(finds: [Find]) -> Dating {
     every estimate in estimates { estimate.weights.size == curve.last_year + 1 }
   }
 
+  claim if result is :dated(estimates) {
+    every estimate in estimates { estimate.weights.sum() > 0 }
+  }
+
   // No period spans an unlikely year, or one that the find's measurement or its depth rules out.
   claim if result is :dated(estimates) {
     every depth, estimate in estimates {

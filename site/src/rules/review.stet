@@ -9,7 +9,7 @@ import ./weighing { max_layers }
 // In a conflict, the samples behind it are clashing and the rest are undated.
 pub type Standing = set_aside | fitting | strained | clashing | undated
 
-// `shift` is how many years later the stray shell has made the sample's middle year.
+// `shift` is how many years later the stray shell has made the sample, on average.
 pub data Row { find: Find, standing: Standing, combined: Estimate? = none, shift: Int = 0 }
 
 pub fn in_use(finds: [Find], set_aside: [Sample]) -> List<Find> {
@@ -134,6 +134,6 @@ fn place_of(depth: Size, finds: [Find], set_aside: [Sample]) -> Size {
 
 fn dated_row(find: Find, combined: Estimate, without_stray: read Estimate?) -> Row {
   is_strained = strain.is_strained(find.alone().weights, combined.weights)
-  shift = without_stray.map(before => combined.middle_year() - before.middle_year()) else 0
+  shift = without_stray.map(before => combined.mean_year() - before.mean_year()) else 0
   Row { find, standing: if is_strained { :strained } else { :fitting }, combined, shift }
 }

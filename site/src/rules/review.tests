@@ -15,7 +15,7 @@ test "a stray shell at the bottom strains the layers above it, and makes them la
   rows = review(with_stray_at_bottom(910), [])
   expect rows.map(row => row.standing)
     == [:fitting, :strained, :fitting, :strained, :fitting, :strained]
-  expect rows.map(row => row.shift) == [0, 28, 55, 80, 104, 0]
+  expect rows.map(row => row.shift) == [2, 28, 55, 81, 105, 0]
 }
 
 test "a sample is pushed if nearly half of its chance moves to a later period" {
@@ -25,7 +25,7 @@ test "a sample is pushed if nearly half of its chance moves to a later period" {
 
   // Without the shell it's in 1276–1296. With it, 42% of its chance is a century later.
   expect (nut.combined?.periods else []).map(period => period.first) == [1279, 1383]
-  expect 40 <= nut.shift <= 50
+  expect nut.shift == 47
 }
 
 test "a conflict leaves every sample without a combined estimate" {
@@ -47,7 +47,7 @@ test "a shift is measured against the same samples, less the stray shell" {
   without = review(midden.trench().filter(find => find.sample != :candlenut), [])
   for before in without {
     row = rows.first_where(row => row.find == before.find) else panic("a sample has no row")
-    expect row.combined?.middle_year() == before.combined.map(it => it.middle_year() + row.shift)
+    expect row.combined?.mean_year() == before.combined.map(it => it.mean_year() + row.shift)
   }
 
   // So without the stray shell nothing is pushed, whatever else is set aside.
