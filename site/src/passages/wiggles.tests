@@ -47,6 +47,15 @@ test "without wiggles there's one period, until a place on the curve is chosen" 
   expect not tab.is_checked("Imagine a curve with no wiggles") and bars(tab).size == 3
 }
 
+test "a period of one year is marked on the curve, and has a beam down to its hill" with test_tabs {
+  tab = open_tab("/")
+  tab.type("Lab result", "503")
+  expect listed(tab)[..2] == ["AD 1312", "under 1% chance"]
+  for shape in [".match", ".field .beam", ".strip .beam"] {
+    expect tab.bounding_boxes(css("#wiggles {shape}")).count(box => box.width > 0.5) == 2
+  }
+}
+
 test "no setting runs off the curve" {
   (extreme, shape) = (each(age_limits.least, age_limits.most), each(Curve.wiggly, Curve.straight))
   weights = calibration.weigh_years(Measurement { age: extreme, error: error_limits.most }, shape)
