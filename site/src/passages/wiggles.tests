@@ -56,6 +56,27 @@ test "a period of one year is marked on the curve, and has a beam down to its hi
   }
 }
 
+test "each shape that stands for a period covers all of its years and no others" with test_tabs {
+  set_time_limit(120s)
+  tab = open_tab("/")
+  for lab_age in [310, 379, 440, 503, 594, 667, 866, 952, 990] {
+    tab.type("Lab result", "{lab_age}")
+    found = calibration.calibrate(Measurement { age: lab_age, error: 20 }).periods
+    axis = tab.bounding_box(css("#wiggles .year-labels"))
+    for shape in [".match", ".field .beam", ".strip .beam", ".bar"] {
+      drawn = tab.bounding_boxes(css("#wiggles {shape}"))
+        .map(box => (year_at(box.x, axis), year_at(box.x + box.width, axis)))
+
+      expect drawn == found.map(period => (period.first, period.last + 1))
+    }
+  }
+}
+
+// The year that begins nearest to a point on the chart's axis, which runs from 800 to 1800.
+fn year_at(x: F64, axis: test_tabs.BoundingBox) -> Int {
+  (800.0 + 1000.0 * (x - axis.x) / axis.width).round().to_int() else panic("the axis has no width")
+}
+
 test "no setting runs off the curve" {
   (extreme, shape) = (each(age_limits.least, age_limits.most), each(Curve.wiggly, Curve.straight))
   weights = calibration.weigh_years(Measurement { age: extreme, error: error_limits.most }, shape)
