@@ -44,7 +44,7 @@ pub view Chart(
     </DragField>
     <timeline.Strip years={years}>
       for i, period in estimate.periods key i {
-        <rect class="beam" x={period.first} width={period.length() - 1} y="-200" height="200"/>
+        <rect class="beam" x={period.first} width={period.length()} y="-200" height="200"/>
       }
       <timeline.Hills estimate={estimate}/>
       if comparison is some(other) { <timeline.Outline estimate={other.estimate}/> }

@@ -34,10 +34,11 @@ pub fn hills(weights: [Weight], within: [Period]) -> Text {
   path
 }
 
-// The part of the curve that lies in a period.
+// The part of the curve that lies in a period, up to the end of its last year.
 pub fn stretch(shape: Curve, period: Period) -> Text {
   var path = "M{period.first},{(-shape.age_in(period.first)).to_fixed(1)} "
-  for year in period.first..=period.last { path.add(point(F64(year), shape.age_in(year))) }
+  end = min(period.last + 1, curve.last_year)
+  for year in period.first..=end { path.add(point(F64(year), shape.age_in(year))) }
   path
 }
 
