@@ -66,9 +66,10 @@ fn fault_in_dates(rows: [Row]) -> Text? {
       return "{name} has a year that its measurement rules out"
     }
 
-    // The least in any trench is 92.7%.
     held = estimate.periods.sum(period => estimate.weights[period.first..period.last + 1].sum())
-    if 1000 * held < 927 * estimate.weights.sum() { return "{name}'s periods hold too little" }
+    if 100.0 * F64(held) < review.least_percent_held * F64(estimate.weights.sum()) {
+      return "{name}'s periods hold less than the page says"
+    }
   }
 
   none
