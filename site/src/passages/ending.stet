@@ -3,6 +3,7 @@ import icons { Icon }
 import ../parts/words
 import ../rules/curve
 import ../rules/midden
+import ../rules/review
 
 pub view Passage() {
   live finds = midden.trench()
@@ -48,10 +49,10 @@ view Method() {
     <summary>"How the page works out its dates"</summary>
     <ul>
       <li>
-        "A year is possible if the curve there is within three times the uncertainty of the result, counting ± {curve.error} for the curve itself. A conflict means that no possible years fit the order."
+        "A year is possible if the curve there is within three times the uncertainty of the result, counting ± {curve.error} for the curve itself. A conflict means that no possible years fit the order. If several groups of samples clash, only one group is marked at a time."
       </li>
       <li>
-        "The likely periods are the likeliest years that add up to a 95% chance, so about one time in twenty the truth is outside them. In a stack, a likely year is dropped if no likely years of the other layers fit with it."
+        "The likely periods are the likeliest years that add up to a 95% chance, so about one time in twenty the truth is outside them. In a stack, a likely year is dropped if no likely years of the other layers fit with it, which can bring the chance down as far as {review.least_percent_held.to_fixed(1)}%."
       </li>
       <li>
         "Two layers may share a year. Each hill is scaled to fill its own row, so heights can’t be compared between rows or colors."

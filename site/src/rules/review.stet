@@ -8,7 +8,7 @@ import ./weighing { max_layers }
 
 // What the page tells its reader that a sample's periods hold at the least, in any trench that can
 // be made. It isn't proved, so slow/every_trench.stet tries them all.
-pub const least_percent_held = 95.0
+pub const least_percent_held = 92.7
 
 // In a conflict, the samples behind it are clashing and the rest are undated.
 pub type Standing = set_aside | fitting | strained | clashing | undated
