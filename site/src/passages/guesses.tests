@@ -23,6 +23,18 @@ test "a single guess pins a year on each layer, and says truly whether it fits" 
   }
 }
 
+test "each pin stands at the year that it names" {
+  tab = open_tab("/")
+  tab.click("Guess once")
+  axis = tab.bounding_box(css("#layers .year-labels"))
+  names = tab.texts(css(".pin"))
+  expect names.size == 5
+  for depth, pin in tab.bounding_boxes(css(".pin")) {
+    year = names[depth].first_bytes(4).to_int() else panic("a pin has no year")
+    expect (1200.0 + 300.0 * (pin.x - axis.x) / axis.width).is_near(F64(year), 0.5)
+  }
+}
+
 test "about one guess in forty fits, and its dots are on the hills that survive" {
   tab = open_tab("/")
   tab.click("Guess 1,000 times")

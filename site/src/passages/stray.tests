@@ -1,5 +1,5 @@
 import random
-import test_tabs { BrowserTab, css, open_tab, wait }
+import test_tabs { BrowserTab, css, open_blank_tab, open_tab, wait }
 import ../rules/trench_checks
 
 with test_tabs
@@ -137,6 +137,25 @@ test "a shell that's dragged steadily to the bottom stays there, though the rows
 
   tab.pointer_up()
   expect order_shown(tab)[5] == "Stray shell"
+}
+
+test "a finger moves a sample by resting on it and sliding, or by two taps" {
+  set_time_limit(120s)
+  tab = open_blank_tab()
+  tab.add_touch_screen()
+  tab.visit("/")
+  tab.resize(390, 1100)
+  tab.hover(css("#ending h2"))
+  tab.finger_down(css("#stray .layer-stray .soil"), 20.0, 50.0)
+  wait(1s)
+  tab.finger_move(css("#stray .layers"), 20.0, 160.0)
+  tab.finger_up()
+  expect order_shown(tab)[1] == "Stray shell" and ranges(tab)[0] == "AD 1406–1418"
+
+  wait(1s)
+  tab.tap("Move Stray shell")
+  tab.tap(css("#stray .layer-charcoal .soil"))
+  expect order_shown(tab)[5] == "Stray shell" and ranges(tab)[4] == "AD 1354–1381"
 }
 
 fn row_heights(tab: BrowserTab) -> List<F64> {
