@@ -19,20 +19,29 @@ It's written in Stet, whose pages are experimental. It has only been tried in Ch
 
 In site/src, rules/ has the model and its claims, rules/proofs/ has the longer lemmas, parts/ has the charts, and passages/ has the story.
 
+## Questions for the owner
+
+1. **Should a conflict mark every sample that clashes?** It marks one smallest group. In "A later shell" that's the coconut and the stray shell, so unticking the coconut only moves the mark to the pearl shell. It could mark them all, or name the samples whose removal would end the conflict.
+2. **Is 92.7% enough for a combined range?** Likely years are dropped to keep the ranges' ends in order, which takes about one range in a thousand under 95%. Widening the other layers' ranges would keep 95%, but would report some unlikely years.
+3. **May the ranges of two layers overlap?** They do, so a reader can pick a year from each that breaks the order, though every reported year is in some set of dates that keeps it. Ranges that never overlap would claim more than the evidence does.
+4. **Is three standard errors the right place for a conflict to begin?** A wider limit would turn some conflicts into strain.
+5. **Should the shortest periods and gaps be drawn wider than they are?** The charts are to scale, so a single year is a hairline, and a third of a pixel on a phone. The words beside them always list it.
+
 ## The rules that it keeps
 
 - Reported ranges are whole years, and likely periods are never merged across an unlikely gap.
 - Layer order never permits a deeper sample to be younger.
 - If no dates satisfy the order, the page reports the conflict and gives no combined estimate.
 
-The brief leaves some words open, so the page decides them, and tells its reader at the end.
+The brief leaves some words open, so the page decides them, and a note at its end gives the reader its method.
 
 - A year is **possible** if the curve is within three standard errors of the measurement there. Without a limit, no order could ever be refused.
 - The **likely** years are the likeliest ones that hold 95% of the chance. Even one unlikely year is a gap.
 - Two layers may share a year, so their ranges may overlap.
-- In a stack, a likely year is dropped if no likely years of the other layers fit with it. So a combined range can hold a little less than 95%.
+- In a stack, a likely year is dropped if no likely years of the other layers fit with it. So a combined range can hold as little as 92.7%.
 - If several groups of samples clash, only one is named at a time.
 - A sample is **strained** if its agreement with its own measurement is under 60%.
+- A sample is **pushed** if the stray shell moves its mean year by ten years or more.
 
 ## What's proved
 
@@ -68,9 +77,9 @@ The proofs stop at these values, and say nothing of what a view does with them. 
 
 - **A sample's own weights:** the curve, the bell around a measurement, the limit of three standard errors and the error of the sea's correction. The page's own figures were compared with a separate calculation.
 - **A stack's weights,** and so which of its possible years are the likely ones. They're compared with a model that lists every history, and with a plain calculation on real measurements and on 19 layers.
-- **How much a combined range holds.** slow/every_trench.stet tries all 540,000 trenches that a reader can make, and finds at least 92.7% in each. It takes a few minutes, so `stet test` tries 3,000 of them.
-- **Strain and the "pushed" years.**
-- **All that the page draws and says,** including the years in a conflict's reason, and that moving, ticking and sliding change the trench as they should. Page tests read back the ranges and the drawings, and cover dragging, touch, the keys, interrupted gestures and narrow screens.
+- **How much a combined range holds.** slow/every_trench.stet tries all 540,000 trenches that a reader can make, and finds at least the 92.7% that the page promises in each. It takes a few minutes, so `stet test` tries 3,000 of them.
+- **Strain and the "pushed" years.** A mean year is proved to be within half a year of the exact one. That the right two are compared is only tested, against how far the chance has moved in each trench.
+- **All that the page draws and says,** including the years in a conflict's reason, and that moving, ticking and sliding change the trench as they should. Page tests read back the ranges and the drawings, and cover dragging, touch, the keys, interrupted gestures and narrow screens. The trench's rows keep their heights while a sample is held, or it would jump between places.
 
 That the undisturbed trench has no conflict is tested, and checked as the page runs.
 
