@@ -19,14 +19,6 @@ It's written in Stet, whose pages are experimental. It has only been tried in Ch
 
 In site/src, rules/ has the model and its claims, rules/proofs/ has the longer lemmas, parts/ has the charts, and passages/ has the story.
 
-## Questions for the owner
-
-1. **Should a conflict mark every sample that clashes?** It marks one smallest group. In "A later shell" that's the coconut and the stray shell, so unticking the coconut only moves the mark to the pearl shell. It could mark them all, or name the samples whose removal would end the conflict.
-2. **Is 92.7% enough for a combined range?** Likely years are dropped to keep the ranges' ends in order, which takes about one range in a thousand under 95%. Widening the other layers' ranges would keep 95%, but would report some unlikely years.
-3. **May the ranges of two layers overlap?** They do, so a reader can pick a year from each that breaks the order, though every reported year is in some set of dates that keeps it. Ranges that never overlap would claim more than the evidence does.
-4. **Is three standard errors the right place for a conflict to begin?** A wider limit would turn some conflicts into strain.
-5. **Should the shortest periods and gaps be drawn wider than they are?** The charts are to scale, so a single year is a hairline, and a third of a pixel on a phone. The words beside them always list it.
-
 ## The rules that it keeps
 
 - Reported ranges are whole years, and likely periods are never merged across an unlikely gap.
@@ -35,13 +27,21 @@ In site/src, rules/ has the model and its claims, rules/proofs/ has the longer l
 
 The brief leaves some words open, so the page decides them, and a note at its end gives the reader its method.
 
-- A year is **possible** if the curve is within three standard errors of the measurement there. Without a limit, no order could ever be refused.
+- A year is **possible** if the curve is within three standard errors of the measurement there. So that's where a conflict begins. Without a limit, no order could ever be refused.
 - The **likely** years are the likeliest ones that hold 95% of the chance. Even one unlikely year is a gap.
 - Two layers may share a year, so their ranges may overlap.
 - In a stack, a likely year is dropped if no likely years of the other layers fit with it. So a combined range can hold as little as 92.7%.
-- If several groups of samples clash, only one is named at a time.
 - A sample is **strained** if its agreement with its own measurement is under 60%.
 - A sample is **pushed** if the stray shell moves its mean year by ten years or more.
+- Periods and gaps are drawn to scale, however short.
+
+In a conflict:
+
+- A **clashing group** is some of the samples in use that can't be put in their trench order, but could be without any one of them. A sample is marked "In conflict" exactly when it belongs to at least one.
+- The verdict's reason explains one clashing group.
+- Its last sentence gives the **ways out**, from the top down. They're all the samples in use whose setting aside, with no other change, would end the conflict.
+- The marks and the verdict follow a held sample and the slider, as the dates do.
+- The page never sets a sample aside by itself.
 
 ## What's proved
 
