@@ -219,6 +219,71 @@ test "a conflict that takes four samples names them all, and no others" {
   expect tab.count(css("#stray .layer-coconut .badge, #stray .layer-candlenut .badge")) == 0
 }
 
+fn last_sentence(tab: BrowserTab) -> Text {
+  verdict = tab.texts(css(".verdict p")).join("")
+  verdict.cut_text("So there is no combined estimate. ").1 else panic("there's no conflict")
+}
+
+const stray_is_way_out = "Setting aside the stray shell would end the conflict."
+
+test "a later shell is the one way out of its conflict, though the reason names the coconut too" {
+  tab = open_tab("/")
+  tab.click("A later shell")
+  expect tab.texts(css(".verdict p")) == [
+    "The lab’s results put the stray shell in AD 1421 at the earliest, yet it lies under the burnt coconut, from AD 1418 at the latest. So there is no combined estimate. Setting aside the stray shell would end the conflict.",
+  ]
+  expect Sample.all.all(sample => tab.is_checked("Use {sample.title}"))
+
+  tab.click("Use Burnt coconut")
+  expect tab.texts(css("#stray .layer-coconut .badge")) == ["Set aside"]
+  expect last_sentence(tab) == stray_is_way_out
+
+  tab.click("Use Stray shell")
+  tab.click("Use Burnt coconut")
+  expect heading(tab) == "The layers and the lab agree" and ranges(tab)[2] == "AD 1326–1353"
+}
+
+test "a conflict follows the slider, until it turns into strain at 868" {
+  set_time_limit(120s)
+  tab = open_tab("/")
+  tab.click("A later shell")
+  for lab_age in 849..=867 {
+    tab.type("Stray shell’s lab result", "{lab_age}")
+    expect last_sentence(tab) == stray_is_way_out
+  }
+
+  tab.type("Stray shell’s lab result", "868")
+  expect heading(tab) == "The order holds, but only under strain"
+}
+
+test "a conflict follows a held sample, and either of two samples can be its way out" {
+  either = "Setting aside the burnt coconut or the stray shell would end the conflict."
+  tab = open_tab("/")
+  tab.type("Stray shell’s lab result", "840")
+  move_by_keys(tab, :stray, 1)
+  expect last_sentence(tab) == either
+
+  tab.press_in("Move Stray shell", "space")
+  tab.press("down")
+  expect last_sentence(tab) == stray_is_way_out
+
+  tab.press("escape")
+  expect last_sentence(tab) == either
+}
+
+test "the ways out of a conflict are the samples that all of its groups share" {
+  tab = open_tab("/")
+  move_by_keys(tab, :stray, 3)
+  move_by_keys(tab, :clam, 1)
+  tab.type("Stray shell’s lab result", "870")
+  expect last_sentence(tab)
+    == "Setting aside the stray shell, the oven charcoal or the giant clam would end the conflict."
+
+  tab.type("Stray shell’s lab result", "910")
+  expect last_sentence(tab)
+    == "Setting aside the pearl shell, the stray shell, the oven charcoal or the giant clam would end the conflict."
+}
+
 // Checks one row's words, drawing and notes.
 fn expect_shown(tab: BrowserTab, row: Row) {
   within = "#stray .layer-{row.find.sample.name}"

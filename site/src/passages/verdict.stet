@@ -44,6 +44,15 @@ fn conflict_reason(clash: [Find]) -> Text {
   "The lab’s results put {name(lower)} in AD {possible_span(lower).first} at the earliest, yet it lies under {name(upper)}, from AD {possible_span(upper).last} at the latest."
 }
 
+fn way_out(rows: [Row]) -> Text {
+  choices = rows.filter(row => row.is_way_out).map(row => name(row.find))
+  if choices.is_empty() {
+    return "Setting aside just one sample wouldn’t end the conflict."
+  }
+
+  "Setting aside {words.listed(choices, "or")} would end the conflict."
+}
+
 pub view Verdict(rows: [Row]) {
   live clash = finds_that_are(:clashing, rows)
   live strained = finds_that_are(:strained, rows)
@@ -56,9 +65,7 @@ pub view Verdict(rows: [Row]) {
   >
     if not @clash.is_empty() {
       <h3>"Conflict: no dates fit this order"</h3>
-      <p>
-        "{conflict_reason(@clash)} So there is no combined estimate. Move a sample, or set one aside."
-      </p>
+      <p>"{conflict_reason(@clash)} So there is no combined estimate. {way_out(rows)}"</p>
     } else if not @strained.is_empty() {
       <h3>"The order holds, but only under strain"</h3>
       <p>

@@ -25,3 +25,16 @@ test "the reason for any two samples' conflict gives years that really are out o
 
   expect conflicts > 0
 }
+
+// No reader can make this trench, since only the stray shell's result can be changed.
+test "two conflicts that share no sample have no one way out" {
+  finds = [
+    Find { sample: :coconut, lab_age: 720 },
+    Find { sample: :candlenut, lab_age: 440 },
+    Find { sample: :pearl, lab_age: 1170 },
+    Find { sample: :stray, lab_age: 840 },
+  ]
+
+  expect way_out(review.review(finds, []))
+    == "Setting aside just one sample wouldn’t end the conflict."
+}

@@ -127,6 +127,18 @@ fn deepest_first(finds: [Find]) -> List<Weights> {
   finds.reversed().map(find => calibration.weigh_years(find.corrected(), :wiggly))
 }
 
+// Whether these finds would get dates, which is much quicker to tell than what their dates are.
+pub fn fits(finds: [Find]) -> Bool {
+  require finds.size <= max_layers
+
+  claim never panics
+  claim result == can_be_ordered(finds)
+
+  layers = deepest_first(finds)
+  proof dates_turn_over(finds, layers)
+  strain.fits(layers)
+}
+
 // Dates finds that are listed from the top down, and gives their estimates in the same order.
 pub fn date(finds: [Find]) -> Dating {
   require finds.size <= max_layers

@@ -13,8 +13,15 @@ pub const least_percent_held = 92.7
 // In a conflict, the samples behind it are clashing and the rest are undated.
 pub type Standing = set_aside | fitting | strained | clashing | undated
 
-// `shift` is how many years later the stray shell has made the sample, on average.
-pub data Row { find: Find, standing: Standing, combined: Estimate? = none, shift: Int = 0 }
+pub data Row {
+  find: Find,
+  standing: Standing,
+  combined: Estimate? = none,
+  // How many years later the stray shell has made the sample, on average.
+  shift: Int = 0,
+  // Whether there's a conflict that setting this sample aside would end.
+  is_way_out: Bool = false,
+}
 
 pub fn in_use(finds: [Find], set_aside: [Sample]) -> List<Find> {
   finds.filter(find => not set_aside.has(find.sample))
@@ -23,6 +30,10 @@ pub fn in_use(finds: [Find], set_aside: [Sample]) -> List<Find> {
 // The samples that the page blames for a conflict.
 spec fn named_in(rows: [Row]) -> List<Sample> {
   rows.filter(row => row.standing == :clashing).map(row => row.find.sample)
+}
+
+spec fn fits_without(finds: [Find], sample: Sample) -> Bool {
+  midden.can_be_ordered(finds.filter(find => find.sample != sample))
 }
 
 // Gives each find a row, from the top down.
@@ -85,6 +96,11 @@ pub fn review(finds: [Find], set_aside: [Sample]) -> List<Row> {
     }
   }
 
+  // Setting aside a way out ends the conflict, and setting aside any other sample doesn't.
+  claim every row in result {
+    row.is_way_out == (not fits and fits_without(in_play, row.find.sample))
+  }
+
   match midden.date(in_use(finds, set_aside)) {
     :dated(estimates) => dated_rows(finds, set_aside, estimates)
     :conflict(clash) => {
@@ -102,10 +118,20 @@ fn conflict_rows(finds: [Find], set_aside: [Sample], clash: [Sample]) -> List<Ro
 
   claim every sample in clash { named_in(result).has(sample) }
   claim every sample in named_in(result) { clash.has(sample) }
+  claim every row in result {
+    row.is_way_out
+      == (row.standing != :set_aside
+        and fits_without(finds.filter(find => not set_aside.has(find.sample)), row.find.sample))
+  }
 
+  used = in_use(finds, set_aside)
   finds.map(find => {
     if set_aside.has(find.sample) { return Row { find, standing: :set_aside } }
-    Row { find, standing: if clash.has(find.sample) { :clashing } else { :undated } }
+    Row {
+      find,
+      standing: if clash.has(find.sample) { :clashing } else { :undated },
+      is_way_out: midden.fits(used.filter(other => other.sample != find.sample)),
+    }
   })
 }
 

@@ -113,4 +113,4 @@ spec fn spread(years: [Int], chosen: [Int], size: Int) -> List<Int> {
   range_list(0, size).map(layer => years.get(chosen.find(layer) else 0) else 0)
 }
 
-fn fits(layers: [Weights]) -> Bool { order.earliest_history(layers) is not none }
+pub fn fits(layers: [Weights]) -> Bool { order.earliest_history(layers) is not none }

@@ -39,6 +39,14 @@ pub fn fault_in(finds: [Find], rows: [Row]) -> Text? {
 
 fn fault_in_conflict(rows: [Row]) -> Text? {
   if rows.any(row => row.combined is not none or row.shift != 0) { return "a conflict is dated" }
+  finds = rows.map(row => row.find)
+  for row in rows {
+    if row.is_way_out != can_be_ordered(finds.filter(find => find != row.find)) {
+      return "the verdict is wrong about setting {row.find.sample.title} aside"
+    }
+  }
+
+  if not rows.any(row => row.is_way_out) { return "a conflict has no way out" }
   clash = rows.filter(row => row.standing == :clashing).map(row => row.find)
   if can_be_ordered(clash) { return "the samples that are named could be in order" }
   for blamed in clash {
@@ -54,6 +62,7 @@ fn fault_in_dates(rows: [Row]) -> Text? {
   var first_above = curve.last_year, last_above = curve.last_year
   for row in rows {
     name = row.find.sample.title
+    if row.is_way_out { return "{name} is a way out, but there's no conflict" }
     estimate = row.combined else return "{name} has no estimate"
     (some(earliest), some(latest)) =
       (estimate.periods.first(), estimate.periods.last()) else return "{name} has no period"
