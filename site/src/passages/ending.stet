@@ -49,7 +49,10 @@ view Method() {
     <summary>"How the page works out its dates"</summary>
     <ul>
       <li>
-        "A year is possible if the curve there is within three times the uncertainty of the result, counting ± {curve.error} for the curve itself. A conflict means that no possible years fit the order. If several groups of samples clash, only one group is marked at a time."
+        "A year is possible if the curve there is within three times the uncertainty of the result, counting ± {curve.error} for the curve itself. A conflict means that no possible years fit the order."
+      </li>
+      <li>
+        "A clashing group is some of the samples in use that can’t be put in their trench order, but could be without any one of them. Every sample that belongs to such a group is marked “In conflict”, and no other is. The words under the trench explain one group, and then name each sample that would end the conflict if it alone were set aside."
       </li>
       <li>
         "The likely periods are the likeliest years that add up to a 95% chance, so about one time in twenty the truth is outside them. In a stack, a likely year is dropped if no likely years of the other layers fit with it, which can bring the chance down as far as {review.least_percent_held.to_fixed(1)}%."

@@ -18,11 +18,9 @@ test "the note on the method owns up to the range that holds the least" {
   expect method_note(open_tab("/")).contains("92.7%")
 }
 
-test "the note on the method says that a sample with no mark may be in conflict too" {
-  tab = open_tab("/")
-  tab.click("A later shell")
-  expect tab.count(css("#stray .layer-pearl .badge")) == 0
-  tab.click("Use Burnt coconut")
-  expect tab.texts(css("#stray .layer-pearl .badge")) == ["In conflict"]
-  expect method_note(tab).contains("only one group is marked at a time")
+test "the note on the method says which samples a conflict marks" {
+  note = method_note(open_tab("/"))
+  expect note.contains("can’t be put in their trench order, but could be without any one of them.")
+  expect note.contains("Every sample that belongs to such a group is marked “In conflict”")
+  expect not note.contains("at a time")
 }

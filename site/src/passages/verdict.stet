@@ -54,7 +54,7 @@ fn way_out(rows: [Row]) -> Text {
 }
 
 pub view Verdict(rows: [Row]) {
-  live clash = finds_that_are(:clashing, rows)
+  live clash = rows.filter(row => row.is_in_reason).map(row => row.find)
   live strained = finds_that_are(:strained, rows)
 
   <figcaption

@@ -35,7 +35,7 @@ pub const meal_shell = Measurement { age: 1030, error: lab_error }
 // A sample with its result from the lab, which the reader may have changed.
 pub data Find { key sample: Sample, lab_age: LabAge }
 
-// A conflict holds the samples behind it, from the top down, and has no room for an estimate.
+// A conflict holds one clashing group, from the top down, and has no room for an estimate.
 pub type Dating = dated(List<Estimate>) | conflict(List<Sample>)
 
 pub fn Sample.as_found(self) -> Find { Find { sample: self, lab_age: @lab_age } }
@@ -117,7 +117,7 @@ pub spec fn are_distinct(finds: [Find]) -> Bool {
   }
 }
 
-fn deepest_first(finds: [Find]) -> List<Weights> {
+pub fn deepest_first(finds: [Find]) -> List<Weights> {
   require finds.size <= max_layers
 
   claim never panics
@@ -137,6 +137,27 @@ pub fn fits(finds: [Find]) -> Bool {
   layers = deepest_first(finds)
   proof dates_turn_over(finds, layers)
   strain.fits(layers)
+}
+
+// The same for just the chosen samples. It's given `deepest_first(finds)`, so that many choices can
+// be tried without weighing the years again.
+pub fn fit_among(finds: [Find], layers: [Weights], chosen: [Sample]) -> Bool {
+  proved require are_layers_of(layers, finds), finds.size <= max_layers
+  claim never panics
+  claim result == can_be_ordered_among(finds, chosen)
+
+  var positions = List<Int>()
+  for layer in 0..finds.size {
+    invariant strain.are_positions(positions, layer)
+    invariant every below in 0..layer {
+      positions.has(below) == chosen.has(finds[finds.size - 1 - below].sample)
+    }
+
+    if chosen.has(finds[finds.size - 1 - layer].sample) { positions.push(layer) }
+  }
+
+  proof same_choice_turns_over(finds, layers, positions, chosen)
+  strain.fit_alone(layers, positions)
 }
 
 // Dates finds that are listed from the top down, and gives their estimates in the same order.
@@ -183,7 +204,7 @@ pub fn date(finds: [Find]) -> Dating {
 
   // The samples that a conflict names can't be put in order, even if the rest are ignored.
   claim if result is :conflict(clash) {
-    not can_be_ordered_among(finds, clash) and every sample in clash {
+    not clash.is_empty() and not can_be_ordered_among(finds, clash) and every sample in clash {
       any find in finds { find.sample == sample }
     }
   }

@@ -18,7 +18,7 @@ test "every sample has several periods alone, and one in the trench's order" {
 test "a conflict names its samples from the top down" {
   finds = trench() + [Find { sample: :stray, lab_age: 840 }]
 
-  // The stray shell clashes with each of the top three. Just one clash is reported.
+  // The stray shell clashes with all but the clam. Just one group is given as the reason.
   expect date(finds) == :conflict([:coconut, :stray])
   expect date(finds[1..]) == :conflict([:pearl, :stray])
 }

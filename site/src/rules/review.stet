@@ -1,5 +1,6 @@
 // Judges a trench that may have been disturbed, sample by sample.
 import ./calibration { Estimate }
+import ./clashes
 import ./midden { Find, Sample }
 import ./periods
 import ./sequence
@@ -10,7 +11,7 @@ import ./weighing { max_layers }
 // be made. It isn't proved, so slow/every_trench.stet tries them all.
 pub const least_percent_held = 92.7
 
-// In a conflict, the samples behind it are clashing and the rest are undated.
+// In a conflict, the samples in any clashing group are clashing, and the rest are undated.
 pub type Standing = set_aside | fitting | strained | clashing | undated
 
 pub data Row {
@@ -19,6 +20,8 @@ pub data Row {
   combined: Estimate? = none,
   // How many years later the stray shell has made the sample, on average.
   shift: Int = 0,
+  // Whether it's in the one clashing group that's given as a conflict's reason.
+  is_in_reason: Bool = false,
   // Whether there's a conflict that setting this sample aside would end.
   is_way_out: Bool = false,
 }
@@ -27,9 +30,9 @@ pub fn in_use(finds: [Find], set_aside: [Sample]) -> List<Find> {
   finds.filter(find => not set_aside.has(find.sample))
 }
 
-// The samples that the page blames for a conflict.
+// The samples that a conflict's reason names.
 spec fn named_in(rows: [Row]) -> List<Sample> {
-  rows.filter(row => row.standing == :clashing).map(row => row.find.sample)
+  rows.filter(row => row.is_in_reason).map(row => row.find.sample)
 }
 
 spec fn fits_without(finds: [Find], sample: Sample) -> Bool {
@@ -87,12 +90,24 @@ pub fn review(finds: [Find], set_aside: [Sample]) -> List<Row> {
     }
   }
 
-  // A conflict always names some samples. They can't be put in order, but could be without any one.
+  // A sample is marked exactly when it belongs to some clashing group of the samples in use.
+  claim every row in result {
+    (row.standing == :clashing) == clashes.is_in_a_clashing_group(in_play, row.find.sample)
+  }
+
+  // A conflict always has a reason. Its samples can't be in order, but could be without any one.
   claim fits == named_in(result).is_empty()
   claim fits or not midden.can_be_ordered_among(in_play, named_in(result))
   claim if midden.are_distinct(in_play) {
     every blamed in named_in(result) {
       midden.can_be_ordered_among(in_play, named_in(result).filter(sample => sample != blamed))
+    }
+  }
+
+  // The reason never blames a sample that has no mark.
+  claim if midden.are_distinct(in_play) {
+    every row in result {
+      if row.is_in_reason { row.standing == :clashing }
     }
   }
 
@@ -125,11 +140,13 @@ fn conflict_rows(finds: [Find], set_aside: [Sample], clash: [Sample]) -> List<Ro
   }
 
   used = in_use(finds, set_aside)
+  marked = clashes.clashing_samples(used)
   finds.map(find => {
     if set_aside.has(find.sample) { return Row { find, standing: :set_aside } }
     Row {
       find,
-      standing: if clash.has(find.sample) { :clashing } else { :undated },
+      standing: if marked.has(find.sample) { :clashing } else { :undated },
+      is_in_reason: clash.has(find.sample),
       is_way_out: midden.fits(used.filter(other => other.sample != find.sample)),
     }
   })

@@ -31,7 +31,7 @@ test "a sample is pushed if nearly half of its chance moves to a later period" {
 test "a conflict leaves every sample without a combined estimate" {
   rows = review(with_stray_at_bottom(840), [])
   expect rows.map(row => row.standing)
-    == [:clashing, :undated, :undated, :undated, :undated, :clashing]
+    == [:clashing, :clashing, :clashing, :undated, :clashing, :clashing]
   expect rows.all(row => row.combined is none)
 }
 

@@ -82,7 +82,7 @@ pub spec fn can_be_ordered(layers: [Weights], chosen: [Int]) -> Bool {
   any years: List<Int> { is_history_of(layers, chosen, years) }
 }
 
-fn fit_alone(layers: [Weights], chosen: [Int]) -> Bool {
+pub fn fit_alone(layers: [Weights], chosen: [Int]) -> Bool {
   proved require are_positions(chosen, layers.size)
   claim never panics
   claim result == can_be_ordered(layers, chosen)

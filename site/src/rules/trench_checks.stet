@@ -29,6 +29,13 @@ fn can_be_ordered(finds: [Find]) -> Bool {
   true
 }
 
+// Leaves out one find after another, in every way that keeps a conflict. A group may come up twice.
+fn clashing_groups(finds: [Find]) -> List<List<Find>> {
+  if can_be_ordered(finds) { return [] }
+  smaller = finds.flat_map(left_out => clashing_groups(finds.filter(find => find != left_out)))
+  if smaller.is_empty() { [finds] } else { smaller }
+}
+
 // Says what's wrong with the rows of these finds, if anything is.
 pub fn fault_in(finds: [Find], rows: [Row]) -> Text? {
   if rows.map(row => row.find) != finds { return "the rows aren't the finds" }
@@ -40,21 +47,21 @@ pub fn fault_in(finds: [Find], rows: [Row]) -> Text? {
 fn fault_in_conflict(rows: [Row]) -> Text? {
   if rows.any(row => row.combined is not none or row.shift != 0) { return "a conflict is dated" }
   finds = rows.map(row => row.find)
+  groups = clashing_groups(finds)
   for row in rows {
+    name = row.find.sample.title
+    if (row.standing == :clashing) != groups.any(group => group.has(row.find)) {
+      return "{name} has the wrong mark"
+    }
+
     if row.is_way_out != can_be_ordered(finds.filter(find => find != row.find)) {
-      return "the verdict is wrong about setting {row.find.sample.title} aside"
+      return "the verdict is wrong about setting {name} aside"
     }
   }
 
   if not rows.any(row => row.is_way_out) { return "a conflict has no way out" }
-  clash = rows.filter(row => row.standing == :clashing).map(row => row.find)
-  if can_be_ordered(clash) { return "the samples that are named could be in order" }
-  for blamed in clash {
-    if not can_be_ordered(clash.filter(find => find != blamed)) {
-      return "{blamed.sample.title} has no part in the conflict"
-    }
-  }
-
+  reason = rows.filter(row => row.is_in_reason).map(row => row.find)
+  if not groups.has(reason) { return "the reason's samples aren't a clashing group" }
   none
 }
 
@@ -62,7 +69,10 @@ fn fault_in_dates(rows: [Row]) -> Text? {
   var first_above = curve.last_year, last_above = curve.last_year
   for row in rows {
     name = row.find.sample.title
-    if row.is_way_out { return "{name} is a way out, but there's no conflict" }
+    if row.standing == :clashing or row.is_in_reason or row.is_way_out {
+      return "{name} has a part in a conflict that isn't there"
+    }
+
     estimate = row.combined else return "{name} has no estimate"
     (some(earliest), some(latest)) =
       (estimate.periods.first(), estimate.periods.last()) else return "{name} has no period"

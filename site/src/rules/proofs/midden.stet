@@ -2,7 +2,7 @@
 // deepest up. These lemmas carry them over.
 part of midden
 
-spec fn are_layers_of(layers: [Weights], finds: [Find]) -> Bool {
+pub spec fn are_layers_of(layers: [Weights], finds: [Find]) -> Bool {
   layers.size == finds.size and every depth, find in finds {
     every year: Int {
       periods.allows(layers[finds.size - 1 - depth], year) == is_possible(find, year)
@@ -98,6 +98,27 @@ proof fn choice_turns_over(finds: [Find], layers: [Weights], chosen: [Int], samp
   prove every years: List<Int> {
     if strain.is_history_of(layers, chosen, years) {
       are_dates_among(finds, samples, years.reversed())
+    }
+  }
+}
+
+proof fn same_choice_turns_over(
+  finds: [Find],
+  layers: [Weights],
+  chosen: [Int],
+  samples: [Sample],
+) {
+  require are_layers_of(layers, finds), finds.size <= max_layers
+  require every depth, find in finds {
+    samples.has(find.sample) == chosen.has(finds.size - 1 - depth)
+  }
+
+  claim strain.can_be_ordered(layers, chosen) == can_be_ordered_among(finds, samples)
+
+  if strain.can_be_ordered(layers, chosen) { choice_turns_over(finds, layers, chosen, samples) }
+  prove every years: List<Int> {
+    if are_dates_among(finds, samples, years) {
+      strain.is_history_of(layers, chosen, years.reversed())
     }
   }
 }
