@@ -1,23 +1,43 @@
 #!/usr/bin/env node
-// Reaches each sample's handle by the keyboard, and checks that its ring can be seen.
+// Reaches every control by the keyboard, and checks that its ring can be seen on every side.
 import assert from "node:assert/strict";
 import { withTab } from "./lib/rings.mjs";
 
 const leastContrast = 3;
 
+async function faintRings(tab, look, width) {
+  await tab.open(look, width);
+
+  // "Clear" can't be reached until there's a guess.
+  await tab.run(() => document.querySelector(".guesses button").click());
+
+  const reached = [], faint = [];
+  for (let name; (name = await tab.nextControl()) !== null; ) {
+    reached.push(name);
+    const sides = await tab.ringContrasts();
+
+    // Stet's look cuts a slider off at the end of its track, and that side of its ring with it.
+    if (await tab.run(isSliderAtStart)) delete sides.left;
+
+    const contrast = Math.min(...Object.values(sides));
+    if (contrast >= leastContrast) continue;
+    faint.push(`${name}, ${look} and ${width} wide: ${contrast.toFixed(2)} to 1`);
+  }
+
+  assert.equal(reached.filter(name => name.startsWith("Move ")).length, 6);
+  assert.ok(reached.includes("Lab result") && reached.includes("Clear"));
+  return faint;
+}
+
+function isSliderAtStart() {
+  const { type, value, min } = document.activeElement;
+  return type === "range" && value === min;
+}
+
 await withTab(async tab => {
   const faint = [];
   for (const look of ["light", "dark"]) {
-    await tab.open(look, 1280);
-    let handles = 0;
-    for (let name; (name = await tab.nextControl()) !== null; ) {
-      if (!name.startsWith("Move ")) continue;
-      handles += 1;
-      const contrast = Math.min(...Object.values(await tab.ringContrasts()));
-      if (!(contrast >= leastContrast)) faint.push(`${name}, ${look}: ${contrast.toFixed(1)} to 1`);
-    }
-
-    assert.equal(handles, 6);
+    for (const width of [390, 1280]) faint.push(...(await faintRings(tab, look, width)));
   }
 
   assert.deepEqual(faint, []);
