@@ -7,12 +7,12 @@ A page that shows why radiocarbon dates are ranges, through one meal in a Polyne
 3. **The layers.** Use the order of five samples to trim their ranges, and guess years to see why that works.
 4. **The crab.** Drag a stray shell down the trench to strain the sequence, or break it.
 
-Everything works by mouse, finger or keyboard. Nothing is saved or sent.
+Everything works by mouse, finger or keyboard, whose focus ring has a contrast of at least 3 to 1 in the light look and the dark. Nothing is saved or sent.
 
 It's written in Stet, whose pages are experimental. It has only been tried in Chromium.
 
     stet run --watch    # serves it at http://127.0.0.1:8080, and needs Node 22.15 or later
-    stet test
+    stet test --scripts
     stet prove
     stet build slow/every_trench.stet && tmp/every_trench
     stet release        # writes the site to site/dist
@@ -80,6 +80,7 @@ The proofs stop at these values, and say nothing of what a view does with them. 
 - **How much a combined range holds.** slow/every_trench.stet tries all 540,000 trenches that a reader can make, and finds at least the 92.7% that the page promises in each. It takes a few minutes, so `stet test` tries 3,000 of them.
 - **Strain and the "pushed" years.** A mean year is proved to be within half a year of the exact one. That the right two are compared is only tested, against how far the chance has moved in each trench.
 - **All that the page draws and says,** including the years in a conflict's reason, and that moving, ticking and sliding change the trench as they should. Page tests read back the ranges and the drawings, and cover dragging, touch, the keys, interrupted gestures and narrow screens. The trench's rows keep their heights while a sample is held, or it would jump between places.
+- **The focus rings.** test/focus_rings.mjs measures each control's ring from pictures, in both looks and at two widths. At the end of a slider's track, Stet's look cuts off one side of the ring, which isn't counted.
 
 That the undisturbed trench has no conflict is tested, and checked as the page runs.
 

@@ -7,6 +7,9 @@
 /* The handle sits in the soil, so that the years keep the same place as in the other trench. */
 .layers .sortable-handle { position: absolute; top: 50%; left: calc(var(--soil-width) - 2.1rem); z-index: 1; margin: 0; color: #fffaf0; translate: 0 -50% }
 
+/* A pale ring shows on every soil. It's drawn inward, clear of the pale token and page beside it. */
+.layers .sortable-handle:focus-visible { outline-color: currentColor; outline-offset: -6px }
+
 .use { display: flex; align-items: center; gap: .3rem; font-size: .8rem; color: var(--soft-ink) }
 .use input { margin: 0 }
 .shift { font-size: .8rem; font-weight: 600; color: var(--caution) }
