@@ -96,6 +96,17 @@ test "every age on the slider has a period, and just the years within three stan
   }
 }
 
+test "the prompt doesn't promise that every year in the band is likely" with test_tabs {
+  tab = open_tab("/")
+
+  // The curve is also inside this band in 1036–1044 and 1201–1208.
+  tab.type("Lab result", "904")
+  expect tab.texts(css("#wiggles .period strong")) == ["AD 1045–1200"]
+  expect tab.texts(css("#wiggles .prompt")) == [
+    "Drag the orange band up and down. The likely years are those where the curve comes closest to its middle.",
+  ]
+}
+
 test "the labels, the curve's highlights and the hills are where their numbers say" with test_tabs {
   tab = open_tab("/")
   (field, label) = (css("#wiggles .field"), css("#wiggles .age-label", text: "800"))
