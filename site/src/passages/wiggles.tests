@@ -107,6 +107,41 @@ test "the prompt doesn't promise that every year in the band is likely" with tes
   ]
 }
 
+// How far the curve is from the band's middle in each likely year, and in each of the others.
+fn distances(measured: Measurement, shape: Curve) -> (List<F64>, List<F64>) {
+  found = calibration.calibrate(measured, against: shape).periods
+  var likely = List<F64>(), unlikely = List<F64>()
+  for year in curve.first_year..=curve.last_year {
+    distance = (shape.age_in(year) - F64(measured.age)).abs()
+    if found.any(period => period.first <= year <= period.last) {
+      likely.push(distance)
+    } else {
+      unlikely.push(distance)
+    }
+  }
+
+  (likely, unlikely)
+}
+
+test "what the prompt says of the likely years is true at every setting" with test_tabs {
+  set_time_limit(120s)
+  prompt = open_tab("/").texts(css("#wiggles .prompt")).join("")
+  shape = each(Curve.all)
+  for lab_error in error_limits.least..=error_limits.most {
+    for lab_age in age_limits.least..=age_limits.most {
+      (likely, unlikely) = distances(Measurement { age: lab_age, error: lab_error }, shape)
+      farthest_likely = likely.max() else panic("no year is likely")
+      nearest_unlikely = unlikely.min() else panic("every year is likely")
+      if prompt.ends_with("Wherever it meets the curve, those years are likely.") {
+        expect nearest_unlikely > F64(2 * lab_error)
+      } else {
+        expect prompt.ends_with("those where the curve comes closest to its middle.")
+        expect farthest_likely < nearest_unlikely
+      }
+    }
+  }
+}
+
 test "the labels, the curve's highlights and the hills are where their numbers say" with test_tabs {
   tab = open_tab("/")
   (field, label) = (css("#wiggles .field"), css("#wiggles .age-label", text: "800"))
