@@ -40,7 +40,7 @@ pub view Passage() {
         "Someone cracked a candlenut and tossed its shell in the fire. Plants take radiocarbon from the air, and it fades once they die, so a lab can turn what’s left into an age. But the air held more in some years than in others. The result has to be matched against a wiggly curve, like this invented one."
       </p>
       <p class="prompt">
-        "Drag the orange band up and down. Wherever it meets the curve, those years are likely."
+        "Drag the orange band up and down. The likely years are those where the curve comes closest to its middle."
       </p>
     </div>
     <Controls/>

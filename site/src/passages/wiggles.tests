@@ -126,18 +126,15 @@ fn distances(measured: Measurement, shape: Curve) -> (List<F64>, List<F64>) {
 test "what the prompt says of the likely years is true at every setting" with test_tabs {
   set_time_limit(120s)
   prompt = open_tab("/").texts(css("#wiggles .prompt")).join("")
+  expect prompt.ends_with("The likely years are those where the curve comes closest to its middle.")
+
   shape = each(Curve.all)
   for lab_error in error_limits.least..=error_limits.most {
     for lab_age in age_limits.least..=age_limits.most {
       (likely, unlikely) = distances(Measurement { age: lab_age, error: lab_error }, shape)
       farthest_likely = likely.max() else panic("no year is likely")
       nearest_unlikely = unlikely.min() else panic("every year is likely")
-      if prompt.ends_with("Wherever it meets the curve, those years are likely.") {
-        expect nearest_unlikely > F64(2 * lab_error)
-      } else {
-        expect prompt.ends_with("those where the curve comes closest to its middle.")
-        expect farthest_likely < nearest_unlikely
-      }
+      expect farthest_likely < nearest_unlikely
     }
   }
 }
