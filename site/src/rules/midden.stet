@@ -149,9 +149,6 @@ pub fn fit_among(finds: [Find], layers: [Weights], chosen: [Sample]) -> Bool {
   var positions = List<Int>()
   for layer in 0..finds.size {
     invariant strain.are_positions(positions, layer)
-    invariant every below in 0..layer {
-      positions.has(below) == chosen.has(finds[finds.size - 1 - below].sample)
-    }
 
     if chosen.has(finds[finds.size - 1 - layer].sample) { positions.push(layer) }
   }

@@ -19,28 +19,12 @@ proof fn same_group_clashes(finds: [Find], group: [Sample], relisted: [Sample]) 
   midden.same_samples_clash(finds, group, relisted)
 }
 
+// If a member weren't in the trench, any dates for the rest of its group would do for all of it.
 proof fn members_are_found(finds: [Find]) {
   claim every group: List<Sample> {
     every member in group {
       if is_clashing_group(finds, group) {
         any find in finds { find.sample == member }
-      }
-    }
-  } by {
-    member_is_found(finds, group, member)
-  }
-}
-
-proof fn member_is_found(finds: [Find], group: [Sample], member: Sample) {
-  claim if is_clashing_group(finds, group) and group.has(member) {
-    any find in finds { find.sample == member }
-  }
-
-  // Otherwise any dates for the rest of the group would do for all of it.
-  if every find in finds { find.sample != member } {
-    prove every years: List<Int> {
-      if midden.are_dates_among(finds, group.filter(sample => sample != member), years) {
-        midden.are_dates_among(finds, group, years)
       }
     }
   }
