@@ -303,7 +303,7 @@ test "two groups of four are both marked, and the ways out are the samples that 
     == "Setting aside the pearl shell, the stray shell, the oven charcoal or the giant clam would end the conflict."
 }
 
-// Checks one row's words, drawing and notes.
+// Checks one row's words, drawing and notes, and what a conflict's verdict says of it.
 fn expect_shown(tab: BrowserTab, row: Row) {
   within = "#stray .layer-{row.find.sample.name}"
   shown = (row.combined else row.find.alone()).periods
@@ -336,6 +336,13 @@ fn expect_shown(tab: BrowserTab, row: Row) {
     :strained => "Strained"
     :clashing => "In conflict"
     :fitting | :undated => ""
+  }
+
+  if heading(tab).starts_with("Conflict") {
+    verdict = tab.texts(css(".verdict p")).join("")
+    name = row.find.sample.title.lower_ascii()
+    expect verdict.cut('.').0.contains(name) == row.is_in_reason
+    expect last_sentence(tab).contains(name) == row.is_way_out
   }
 }
 
