@@ -63,7 +63,9 @@ The proofs take each sample's own weights as given, so "possible" means that a y
 **The crab's trench**
 
 - Each sample has a row, in the trench's order. If the samples in use fit that order, each has its own estimate, worked out as if the others weren't there. A sample that's set aside has none.
-- If they don't fit, no row has an estimate, and some samples are marked as in conflict. Those really can't be put in order, and the rest of them could be without any one. That last part needs each sample to be listed once.
+- If they don't fit, no row has an estimate. A row is marked as in conflict exactly when its sample belongs to some clashing group.
+- A sample is a way out exactly when there's a conflict, and the other samples in use would fit without it.
+- Every conflict has a reason, whose samples really can't be put in order. They could be without any one of them, and they're all marked. Those last two need each sample to be listed once.
 - Working out the rows always ends and never panics, for up to 19 samples with lab ages from 0 to 50,000. Those limits are checked as the page runs. It has six samples.
 
 **The guessing game**
@@ -78,8 +80,10 @@ The proofs stop at these values, and say nothing of what a view does with them. 
 - **A sample's own weights:** the curve, the bell around a measurement, the limit of three standard errors and the error of the sea's correction. The page's own figures were compared with a separate calculation.
 - **A stack's weights,** and so which of its possible years are the likely ones. They're compared with a model that lists every history, and with a plain calculation on real measurements and on 19 layers.
 - **How much a combined range holds.** slow/every_trench.stet tries all 540,000 trenches that a reader can make, and finds at least the 92.7% that the page promises in each. It takes a few minutes, so `stet test` tries 3,000 of them.
+- **That every conflict has a way out.** It does in all of those trenches, since the five samples other than the stray shell fit in any order. If new data made one that hadn't, the verdict would end "Setting aside just one sample wouldn’t end the conflict."
+- **That the first prompt is true.** The likely years are those where the curve is closest to the band's middle, at every setting.
 - **Strain and the "pushed" years.** A mean year is proved to be within half a year of the exact one. That the right two are compared is only tested, against how far the chance has moved in each trench.
-- **All that the page draws and says,** including the years in a conflict's reason, and that moving, ticking and sliding change the trench as they should. Page tests read back the ranges and the drawings, and cover dragging, touch, the keys, interrupted gestures and narrow screens. The trench's rows keep their heights while a sample is held, or it would jump between places.
+- **All that the page draws and says,** including the names and years in a conflict's verdict, and that moving, ticking and sliding change the trench as they should. Page tests read back the ranges and the drawings, and cover dragging, touch, the keys, interrupted gestures and narrow screens. The trench's rows keep their heights while a sample is held, or it would jump between places.
 - **The focus rings.** test/focus_rings.mjs measures each control's ring from pictures, in both looks and at two widths. At the end of a slider's track, Stet's look cuts off one side of the ring, which isn't counted.
 
 That the undisturbed trench has no conflict is tested, and checked as the page runs.
