@@ -24,6 +24,9 @@ In site/src, rules/ has the model and its claims, rules/proofs/ has the longer l
 - Reported ranges are whole years, and likely periods are never merged across an unlikely gap.
 - Layer order never permits a deeper sample to be younger.
 - If no dates satisfy the order, the page reports the conflict and gives no combined estimate.
+- Whatever the year, a deeper sample never shows a lower chance of being before it than a higher sample does. Moving the year later never lowers a chance.
+- Every reported length is a whole number of years, never negative, that some set of dates in order really gives. Likely lengths are never merged across an unlikely gap.
+- In a conflict, neither question gets a number or a hill.
 
 The brief leaves some words open, so the page decides them, and a note at its end gives the reader its method.
 
@@ -42,6 +45,17 @@ In a conflict:
 - Its last sentence gives the **ways out**, from the top down. They're all the samples in use whose setting aside, with no other change, would end the conflict.
 - The marks and the verdict follow a held sample and the slider, as the dates do.
 - The page never sets a sample aside by itself.
+
+In the questions:
+
+- They're asked of the crab's trench as it stands, even while a sample is held. The year and the two chosen samples stay when it changes.
+- Both answers come from all the sets of possible dates that keep the order of all the samples in use. A set's weight is the product of its years' weights, and unlikely years count too.
+- A sample's **chance** of being before a year leaves out that year itself, and goes to the nearest whole percent. It reads "0%" only if no set has the sample earlier, and "100%" only if every set has. Otherwise what would round to those reads "under 1%" or "over 99%".
+- A sample that's set aside has no chance and no hill.
+- A **length** is the higher sample's year less the deeper one's, within one set of dates, and may be 0. It takes two different samples that are in use.
+- The **likely lengths** are the likeliest ones that hold 95% of the chance. They're picked, listed and rounded as one sample's years are.
+- If any sample is strained, both answers are given with a warning.
+- In a conflict, one sentence takes the place of both answers, whichever samples are chosen. The trench is drawn with no hills, and the controls still work.
 
 ## What's proved
 
