@@ -25,3 +25,9 @@ pub fn all_histories(layers: [Weights]) -> List<List<Int>> {
 
   histories
 }
+
+pub fn weight_of(history: [Int], layers: [Weights]) -> Int {
+  var product = 1
+  for layer, year in history { product *= layers[layer][year] }
+  product
+}

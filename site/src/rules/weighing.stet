@@ -13,10 +13,10 @@ part proofs/weighing
 pub const max_layers = 19
 
 // A layer's chance is split into this many shares, which is few enough for a float to hold exactly.
-const whole = 1_000_000_000_000_000
+pub const whole = 1_000_000_000_000_000
 
-type Share = Int where 0 <= it <= whole
-type Shares = List<Share>
+pub type Share = Int where 0 <= it <= whole
+pub type Shares = List<Share>
 
 pub fn is_within_limits(layers: [Weights]) -> Bool {
   layers.size <= max_layers
@@ -84,7 +84,7 @@ fn chances_if_no_later(layers: [Weights]) -> List<List<F64>> {
 }
 
 // Starts with all of the shares in the last year, and hands them down from layer to layer.
-fn share_out(layers: [Weights]) -> List<Shares> {
+pub fn share_out(layers: [Weights]) -> List<Shares> {
   proved require is_within_limits(layers) and order.ends_are_in_order(layers)
   proved require every weights in layers {
     any year: Int { allows(weights, year) }
@@ -121,7 +121,7 @@ spec fn are_shares_of(shares: [Share], weights: [Weight]) -> Bool {
 }
 
 // From any year on, the lower layer has no more shares than the upper one.
-spec fn are_no_later(lower: [Share], upper: [Share]) -> Bool {
+pub spec fn are_no_later(lower: [Share], upper: [Share]) -> Bool {
   lower.size == upper.size
     and every year in 0..lower.size + 1 { lower[year..].sum() <= upper[year..].sum() }
 }
