@@ -20,7 +20,7 @@ pub spec fn has_history(layers: [Weights]) -> Bool {
   any years: List<Int> { is_history(layers, years) }
 }
 
-fn first_allowed_from(weights: [Weight], start: Size) -> Size? {
+pub fn first_allowed_from(weights: [Weight], start: Size) -> Size? {
   claim if result is some(year) { year >= start and allows(weights, year) }
   claim every year in start..(result else weights.size) { not allows(weights, year) }
 
@@ -56,7 +56,7 @@ pub fn earliest_history(layers: [Weights]) -> List<Int>? {
 }
 
 // Moves each layer of a history as late as it can go, starting from the top.
-fn latest_history(layers: [Weights], start: [Int]) -> List<Int> {
+pub fn latest_history(layers: [Weights], start: [Int]) -> List<Int> {
   proved require is_history(layers, start)
   claim is_history(layers, result)
   claim every other: List<Int> {

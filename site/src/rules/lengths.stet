@@ -1,0 +1,108 @@
+// The time from one layer to a higher one. In every list of layers, the deepest comes first, and a
+// length's position in a list is its number of years.
+//
+// Which lengths are possible is worked out exactly. Floats only say how likely each of those is, so
+// what's claimed here holds however they round.
+import ./order { is_history }
+import ./periods { Weight, Weights, allows, max_weight }
+import ./weighing
+
+// Whether some history puts this many years between the two layers.
+pub spec fn can_be_apart(layers: [Weights], lower: Int, upper: Int, length: Int) -> Bool {
+  any years: List<Int> {
+    is_history(layers, years) and years[upper] - years[lower] == length
+  }
+}
+
+// Each length gets the total weight of the histories that give it, scaled so that the likeliest has
+// the greatest weight. A possible length gets some weight, however unlikely it is.
+pub fn weigh_lengths(layers: [Weights], lower: Size, upper: Size) -> Weights {
+  proved require weighing.is_within_limits(layers) and order.has_history(layers)
+  proved require lower < upper < layers.size
+  claim never panics
+  claim result.size <= layers[0].size
+  claim every length: Int {
+    allows(result, length) == can_be_apart(layers, lower, upper, length)
+  }
+
+  earliest = order.earliest_history(layers) else never
+  latest = order.latest_history(layers, earliest)
+  possible = possible_lengths(layers, earliest, latest, lower, upper)
+
+  // No history has a year outside these, and it's much quicker to leave the rest out.
+  (from, to) = (earliest[0], latest[layers.size - 1] + 1)
+  totals = total_weights(layers.map(weights => weights[from..to].map(it => F64(it))), lower, upper)
+  peak = totals.max() else 1.0
+  List.filled_by(possible.size, length => {
+    if not possible[length] { return 0 }
+    (F64(max_weight) * (totals[length] / peak)).round().to_int_clamped(1, max_weight)
+  })
+}
+
+fn possible_lengths(
+  layers: [Weights],
+  earliest: [Int],
+  latest: [Int],
+  lower: Size,
+  upper: Size,
+) -> List<Bool> {
+  var possible = List.filled(latest[upper] - earliest[lower] + 1, false)
+  for start in earliest[lower]..=latest[lower] {
+    if layers[lower][start] == 0 { continue }
+    soonest = soonest_from(layers, earliest, lower, start)
+    for end in soonest[upper]..=latest[upper] {
+      if layers[upper][end] > 0 { possible[end - start] = true }
+    }
+  }
+
+  possible
+}
+
+// The earliest history that gives the lower layer this year.
+fn soonest_from(layers: [Weights], earliest: [Int], lower: Size, start: Int) -> List<Int> {
+  var years: List<Int> = earliest
+  years[lower] = start
+  for layer in lower + 1..layers.size {
+    years[layer] = order.first_allowed_from(layers[layer], years[layer - 1]) else never
+  }
+
+  years
+}
+
+// The total weight of the histories that give each length.
+fn total_weights(layers: [List<F64>], lower: Size, upper: Size) -> List<F64> {
+  size = layers[0].size
+  below = ways_from(0, layers[..lower + 1], size)
+
+  // The layers above are layers below, if the stack is upside down and time runs backward.
+  upside_down = layers[upper + 1..].reversed().map(weights => weights.reversed())
+  var above = ways_from(0, upside_down, size)
+  for year in 1..size { above[year] += above[year - 1] }
+  above.reverse()
+
+  var totals = List.filled(size, 0.0)
+  for start, weight in below {
+    if weight == 0.0 { continue }
+    for length, ways in ways_from(start, layers[lower + 1..upper + 1], size) {
+      totals[length] += weight * ways * above[start + length]
+    }
+  }
+
+  totals
+}
+
+// The total weight of the ways to date these layers in order, with none before `start`, by how many
+// years after it the top one is.
+fn ways_from(start: Size, layers: [List<F64>], size: Size) -> List<F64> {
+  var ways = List.filled(size - start, 0.0)
+  ways[0] = 1.0
+  for weights in layers {
+    var so_far = 0.0
+    for length in 0..ways.size {
+      so_far += ways[length]
+      ways[length] = so_far * weights[start + length]
+    }
+  }
+
+  ways
+}
