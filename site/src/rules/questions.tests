@@ -1,0 +1,53 @@
+// The expected figures are the owner's.
+
+fn on_top() -> List<Find> { [Sample.stray.as_found()] + midden.trench() }
+
+fn at_bottom(lab_age: Int) -> List<Find> { midden.trench() + [Find { sample: :stray, lab_age }] }
+
+fn asked(finds: [Find], set_aside: [Sample]) -> Evidence {
+  evidence_of(finds, set_aside) else panic("the test's trench has a conflict")
+}
+
+// Each span's ends, and its chance.
+fn spans(evidence: Evidence, one: Sample, other: Sample) -> List<(Int, Int, Int)> {
+  interval = evidence.interval(one, other) else return []
+  interval.lengths.periods.map(span => (span.first, span.last, interval.lengths.percent_in(span)))
+}
+
+test "each sample in use has its own chance, and one that's set aside has none" {
+  whole = asked(on_top(), [])
+  expect Sample.all.filter_map(sample => whole.chance_before(sample, 1350))
+    == [:about(0), :about(0), :about(5), :about(93), :about(100), :about(100)]
+
+  fewer = asked(on_top(), [:pearl, :clam])
+  expect fewer.chance_before(:coconut, 1350) == some(:about(40))
+  expect fewer.chance_before(:pearl, 1350) is none
+}
+
+test "two samples have the same interval in either order, which runs from the deeper one" {
+  evidence = asked(at_bottom(910), [])
+  expect spans(evidence, :coconut, :charcoal) == [(20, 52, 95)]
+  expect evidence.interval(:stray, :clam) == evidence.interval(:clam, :stray)
+  expect evidence.interval(:stray, :clam).map(it => (it.deeper, it.higher)) == some((:stray, :clam))
+}
+
+test "likely lengths aren't merged across a gap" {
+  expect spans(asked(on_top(), [:pearl, :clam]), :coconut, :charcoal)
+    == [(20, 82, 51), (124, 155, 44)]
+}
+
+test "an interval takes two different samples that are in use" {
+  evidence = asked(on_top(), [:pearl])
+  expect evidence.interval(:clam, :clam) is none
+  expect evidence.interval(:clam, :pearl) is none and evidence.interval(:pearl, :clam) is none
+}
+
+test "a conflict leaves nothing to ask, unless its way out is set aside" {
+  expect evidence_of(at_bottom(840), []) is none
+  expect spans(asked(at_bottom(840), [:stray]), :coconut, :charcoal) == [(123, 155, 96)]
+}
+
+test "an empty trench has no conflict, and no answers" {
+  evidence = asked(on_top(), Sample.all)
+  expect evidence.chance_before(:clam, 1350) is none and evidence.interval(:clam, :pearl) is none
+}
