@@ -4,6 +4,7 @@
 @import "./styles/chart.css";
 @import "./styles/trench.css";
 @import "./styles/stray.css";
+@import "./styles/asking.css";
 @import "./styles/ending.css";
 
 @palette { color: #0b7480; gray: warm }

@@ -1,3 +1,4 @@
+import ./passages/asking
 import ./passages/ending
 import ./passages/layers
 import ./passages/seawater
@@ -18,6 +19,7 @@ view Page() {
     <seawater.Passage/>
     <layers.Passage/>
     <stray.Passage/>
+    <asking.Passage/>
     <ending.Passage/>
   </main>
 }

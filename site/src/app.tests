@@ -4,7 +4,7 @@ with test_tabs
 
 test "the ending gives the candlenut's years in the undisturbed trench, whatever the crab did" {
   tab = open_tab("/")
-  tab.click("A later shell")
+  tab.click(css("#stray button", text: "A later shell"))
   expect tab.texts(css(".answer")) == ["Very likely in AD 1326–1353"]
   expect tab.has_text(css(".reason"), "alone said AD 1277–1298, 1328–1352 or 1384–1405.")
   expect tab.has_text(css(".reason"), "down to 28 years")
@@ -15,7 +15,7 @@ test "the page fits a phone and a tablet" {
   tab = open_tab("/")
   tab.resize(each(320, 390, 820, 1000), 800)
   tab.click("Guess once")
-  tab.click("Down a burrow")
+  tab.click(css("#stray button", text: "Down a burrow"))
   expect not tab.overflows_horizontally(css("html"))
 }
 

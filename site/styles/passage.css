@@ -62,7 +62,7 @@
   .passage { display: flex; flex-direction: column; max-width: 44rem; padding-bottom: 2.5rem }
   .passage figure { display: contents }
   .controls { order: 1 }
-  #stray .controls { order: 0 }
+  #stray .controls, #asking .controls { order: 0 }
   .passage figcaption { order: 2; margin: 0 }
 }
 

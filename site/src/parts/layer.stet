@@ -28,6 +28,31 @@ pub view Layer(
 ) {
   live alone = find.alone()
 
+  <BareLayer find={find} height={height}>
+    <div class="summary">
+      if combined is some(estimate) {
+        <p class="ranges combined"><Ranges estimate={estimate}/></p>
+      } else {
+        <p class="ranges">"On its own: " <Ranges estimate={@alone}/></p>
+      }
+      notes()
+    </div>
+    <div class="years" class.alone={combined is none}>
+      <timeline.Strip years={years}>
+        if combined is some(estimate) {
+          <timeline.Outline estimate={@alone}/>
+          <timeline.Hills estimate={estimate}/>
+        } else {
+          <timeline.Hills estimate={@alone}/>
+        }
+      </timeline.Strip>
+      marks()
+    </div>
+  </BareLayer>
+}
+
+// The soil and its sample, with `children` where the years go.
+pub view BareLayer(find: Find, height: F64? = none, children: view()) {
   <div
     class="layer layer-{find.sample.name}"
     style.height={if height is some(pixels) { "{pixels}px" } else { none }}
@@ -45,27 +70,7 @@ pub view Layer(
         </small>
       </div>
     </div>
-    <div class="dates">
-      <div class="summary">
-        if combined is some(estimate) {
-          <p class="ranges combined"><Ranges estimate={estimate}/></p>
-        } else {
-          <p class="ranges">"On its own: " <Ranges estimate={@alone}/></p>
-        }
-        notes()
-      </div>
-      <div class="years" class.alone={combined is none}>
-        <timeline.Strip years={years}>
-          if combined is some(estimate) {
-            <timeline.Outline estimate={@alone}/>
-            <timeline.Hills estimate={estimate}/>
-          } else {
-            <timeline.Hills estimate={@alone}/>
-          }
-        </timeline.Strip>
-        marks()
-      </div>
-    </div>
+    <div class="dates">children()</div>
   </div>
 }
 
@@ -78,14 +83,11 @@ view Ranges(estimate: Estimate) {
 }
 
 // The frame around a list of layers.
-pub view Trench(children: view()) {
+pub view Trench(legend: view() = view() { <OrderKeys/> }, children: view()) {
   <div class="trench">
     <div class="trench-edge">
       <span>"Surface"</span>
-      <p class="legend">
-        <span class="key-alone">"On its own"</span>
-        <span class="key-combined">"In layer order"</span>
-      </p>
+      <p class="legend">legend()</p>
     </div>
     children()
     <div class="trench-edge">
@@ -93,4 +95,9 @@ pub view Trench(children: view()) {
       <timeline.YearLabels years={years}/>
     </div>
   </div>
+}
+
+view OrderKeys() {
+  <span class="key-alone">"On its own"</span>
+  <span class="key-combined">"In layer order"</span>
 }

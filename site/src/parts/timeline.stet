@@ -31,6 +31,14 @@ pub view Hills(estimate: Estimate) {
   </g>
 }
 
+// Every possible year is outlined, likely or not, and those before `year` are shaded.
+pub view HillsBefore(estimate: Estimate, year: Size) {
+  live before = periods.periods_of(estimate.weights[..year])
+
+  <path class="whole" d={all_hills(estimate)}/>
+  <path class="before" d={shapes.hills(estimate.weights, @before)}/>
+}
+
 // An estimate that's only there to compare with.
 pub view Outline(estimate: Estimate) { <path class="outline" d={all_hills(estimate)}/> }
 

@@ -1,5 +1,6 @@
 // How years, chances and measurements are written.
 import ../rules/calibration { Measurement }
+import ../rules/earlier { Chance }
 import ../rules/periods { Period }
 
 pub fn years(period: Period) -> Text {
@@ -21,8 +22,19 @@ pub fn chance(percent: Int) -> Text {
   if percent == 0 { "under 1%" } else { "{percent}%" }
 }
 
+pub fn chance_before(before: Chance) -> Text {
+  match before {
+    :impossible => "0%"
+    :about(0) => "under 1%"
+    :about(100) => "over 99%"
+    :about(percent) => "{percent}%"
+    :certain => "100%"
+  }
+}
+
 pub fn reading(measurement: Measurement) -> Text { "{measurement.age} ± {measurement.error}" }
 
 expect years(Period { first: 1300, last: 1310 }) == "1300–1310"
 expect years(Period { first: 1300, last: 1300 }) == "1300"
 expect chance(0) == "under 1%" and chance(1) == "1%"
+expect chance_before(:about(1)) == "1%" and chance_before(:about(99)) == "99%"

@@ -22,7 +22,18 @@ fn Scene.finds(self) -> List<Find> {
 }
 
 var finds = Scene.undisturbed.finds()
-var set_aside: List<Sample> = []
+pub var set_aside: List<Sample> = []
+
+live board = sortable.board(
+  [@finds],
+  find => find.sample,
+  find => find.sample.title,
+  on.move: @finds = after_move(@finds, value),
+)
+
+// The dates follow a sample while it's held, so they always suit the order that's on the screen.
+pub live shown_finds = after_move(@finds, @board.planned)
+pub live shown_rows = review.review(@shown_finds, @set_aside)
 
 live stray_age =
   @finds.first_where(find => find.sample == :stray)?.lab_age else panic("no stray shell")
@@ -50,16 +61,6 @@ fn after_move(before: [Find], move: sortable.Move<Sample>?) -> List<Find> {
 }
 
 pub view Passage() {
-  live board = sortable.board(
-    [@finds],
-    find => find.sample,
-    find => find.sample.title,
-    on.move: @finds = after_move(@finds, value),
-  )
-
-  // The dates follow a sample while it's held, so they always suit the order that's on the screen.
-  live shown = after_move(@finds, @board.planned)
-  live rows = review.review(@shown, @set_aside)
   live is_moving = @board.is_pressed or @board.holding is not none
 
   <section id="stray" class="passage">
@@ -75,13 +76,13 @@ pub view Passage() {
       <Trench>
         <sortable.Column board={@board} index={0} class="layers" label="Samples, from the top down">
           view row(find) {
-            if @rows.first_where(row => row.find == find) is some(row) {
+            if @shown_rows.first_where(row => row.find == find) is some(row) {
               <SampleRow row={row} keeps_height={@is_moving}/>
             }
           }
         </sortable.Column>
       </Trench>
-      <Verdict rows={@rows}/>
+      <Verdict rows={@shown_rows}/>
     </figure>
   </section>
 }
@@ -119,16 +120,7 @@ view SampleRow(row: Row, keeps_height: Bool) {
 
 view Controls() {
   <div class="controls">
-    <div class="choices" role="group" aria-label="What happened to the stray shell">
-      for scene in Scene.all {
-        <button
-          aria-pressed={@finds == scene.finds() and @set_aside.is_empty()}
-          on.click={show(scene)}
-        >
-          {scene.title}
-        </button>
-      }
-    </div>
+    <Scenes/>
     <Slider
       label="Stray shell’s lab result"
       shown="{@stray_age} years"
@@ -139,5 +131,18 @@ view Controls() {
     <p class="hint">
       "Any sample can be moved. Untick “Use” to set one aside, as researchers do when they have good reason to think that it was disturbed."
     </p>
+  </div>
+}
+
+pub view Scenes() {
+  <div class="choices" role="group" aria-label="What happened to the stray shell">
+    for scene in Scene.all {
+      <button
+        aria-pressed={@finds == scene.finds() and @set_aside.is_empty()}
+        on.click={show(scene)}
+      >
+        {scene.title}
+      </button>
+    }
   </div>
 }

@@ -8,6 +8,9 @@ fn ranges(tab: BrowserTab) -> List<Text> { tab.texts(css("#stray .ranges")) }
 
 fn order_shown(tab: BrowserTab) -> List<Text> { tab.texts(css("#stray h4")) }
 
+// The next passage has the same buttons.
+fn scene_button(title: Str) -> Text { css("#stray button", text: title) }
+
 fn heading(tab: BrowserTab) -> Text { tab.texts(css(".verdict h3")).join("") }
 
 const undisturbed_ranges: List<Text> = [
@@ -23,7 +26,7 @@ test "on top, the stray shell agrees with the layers" {
 
 test "down a burrow, it strains the sequence and pushes the other dates later" {
   tab = open_tab("/")
-  tab.click("Down a burrow")
+  tab.click(scene_button("Down a burrow"))
   expect heading(tab) == "The order holds, but only under strain"
   expect ranges(tab) == [
     "AD 1396–1413", "AD 1392–1399", "AD 1391–1398", "AD 1391–1397", "AD 1354–1381", "AD 1300–1325",
@@ -55,7 +58,7 @@ test "a conflict is reported with its reason, and nothing combined is written or
   tab = open_tab("/")
   combined = css("#stray .combined, #stray .years:not(.alone), #stray .shift")
   expect tab.count(combined) == 12
-  tab.click("A later shell")
+  tab.click(scene_button("A later shell"))
   expect heading(tab) == "Conflict: no dates fit this order"
   expect tab.has_text(
     css(".verdict"),
@@ -68,7 +71,7 @@ test "a conflict is reported with its reason, and nothing combined is written or
 
 test "setting the shell aside ends the conflict, and using it again brings that back" {
   tab = open_tab("/")
-  tab.click("A later shell")
+  tab.click(scene_button("A later shell"))
   tab.click("Use Stray shell")
   expect heading(tab) == "The layers and the lab agree"
   expect ranges(tab)[..5] == undisturbed_ranges and tab.is_visible("Set aside")
@@ -78,10 +81,10 @@ test "setting the shell aside ends the conflict, and using it again brings that 
 
 test "a shell that's old enough belongs at the bottom, and not on top" {
   tab = open_tab("/")
-  tab.click("Down a burrow")
+  tab.click(scene_button("Down a burrow"))
   tab.type("Stray shell’s lab result", "1170")
   expect heading(tab) == "The layers and the lab agree"
-  tab.click("Left on top")
+  tab.click(scene_button("Left on top"))
   expect tab.value("Stray shell’s lab result") == "910"
   tab.type("Stray shell’s lab result", "1170")
   expect heading(tab) == "The order holds, but only under strain"
@@ -91,7 +94,7 @@ test "with every sample set aside there's no order, until a scene puts them back
   tab = open_tab("/")
   for sample in Sample.all { tab.click("Use {sample.title}") }
   expect heading(tab) == "There is no order to use" and tab.count(css("#stray .combined")) == 0
-  tab.click("Left on top")
+  tab.click(scene_button("Left on top"))
   expect tab.count(css("#stray .combined")) == 6
 }
 
@@ -125,7 +128,7 @@ test "a shell that's dragged steadily to the bottom stays there, though the rows
   set_time_limit(120s)
   tab = open_tab("/")
   tab.resize(1000, 1100)
-  tab.hover(css("#ending h2"))
+  tab.hover(css("#asking h2"))
   tab.point_at(css("#stray .layer-stray .soil"), 20.0, 50.0)
   tab.pointer_down()
   tab.point_at(css("#stray .layers"), 20.0, 100.0)
@@ -145,7 +148,7 @@ test "a finger moves a sample by resting on it and sliding, or by two taps" {
   tab.add_touch_screen()
   tab.visit("/")
   tab.resize(390, 1100)
-  tab.hover(css("#ending h2"))
+  tab.hover(css("#asking h2"))
   tab.finger_down(css("#stray .layer-stray .soil"), 20.0, 50.0)
   wait(1s)
   tab.finger_move(css("#stray .layers"), 20.0, 160.0)
@@ -168,7 +171,7 @@ test "no row changes its height while a sample is held, whatever the window and 
   tab = open_tab("/")
   tab.resize(each(320, 390, 660, 1000), 1100)
   for scene in Scene.all {
-    tab.click(scene.title)
+    tab.click(scene_button(scene.title))
     before = row_heights(tab)
     tab.press_in("Move Stray shell", "space")
     for _ in 0..5 {
@@ -233,7 +236,7 @@ const stray_is_way_out = "Setting aside the stray shell would end the conflict."
 
 test "a later shell clashes with four samples, and is the one way out" {
   tab = open_tab("/")
-  tab.click("A later shell")
+  tab.click(scene_button("A later shell"))
   expect tab.texts(css(".verdict p")) == [
     "The lab’s results put the stray shell in AD 1421 at the earliest, yet it lies under the burnt coconut, from AD 1418 at the latest. So there is no combined estimate. Setting aside the stray shell would end the conflict.",
   ]
@@ -254,7 +257,7 @@ test "a later shell clashes with four samples, and is the one way out" {
 test "a conflict follows the slider, until it turns into strain at 868" {
   set_time_limit(120s)
   tab = open_tab("/")
-  tab.click("A later shell")
+  tab.click(scene_button("A later shell"))
   for lab_age in 849..=867 {
     tab.type("Stray shell’s lab result", "{lab_age}")
     expect last_sentence(tab) == stray_is_way_out

@@ -17,7 +17,11 @@ pub view Standing(row: Row) {
       }
     </span>
   }
-  match row.standing {
+  <Badge standing={row.standing}/>
+}
+
+pub view Badge(standing: review.Standing) {
+  match standing {
     :strained => <span class="badge warning">"Strained"</span>
     :clashing => <span class="badge danger">"In conflict"</span>
     :set_aside => <span class="badge">"Set aside"</span>

@@ -1,0 +1,133 @@
+// The figures here are the owner's.
+import test_tabs { BrowserTab, css, open_tab }
+import ../rules/midden { Sample }
+
+with test_tabs
+
+const strain_warning = "The trench is under strain, so these answers deserve less trust."
+const no_answer = "No dates fit this order, so the trench can’t answer."
+
+fn press_scene(tab: BrowserTab, title: Str) { tab.click(css("#asking button", text: title)) }
+
+fn set_year(tab: BrowserTab, to: Int) { tab.type("Before the year", "{to}") }
+
+// From the top down.
+fn chances(tab: BrowserTab) -> List<Text> { tab.texts(css("#asking .chance b")) }
+
+// All that a sample's row says beside its name.
+fn said_of(tab: BrowserTab, sample: Sample) -> Text {
+  tab.texts(css("#asking .layer-{sample.name} .summary > *")).join(", ")
+}
+
+fn cautions(tab: BrowserTab) -> List<Text> { tab.texts(css("#asking .caution")) }
+
+fn expect_undisturbed_answers(tab: BrowserTab) {
+  expect chances(tab) == ["under 1%", "under 1%", "5%", "93%", "over 99%", "over 99%"]
+  expect cautions(tab) == []
+}
+
+fn expect_burrow_answers(tab: BrowserTab) {
+  expect tab.texts(css("#asking h4"))[4..] == ["Oven charcoal", "Stray shell"]
+  expect chances(tab) == ["0%", "0%", "0%", "0%", "under 1%", "100%"]
+  expect cautions(tab) == [strain_warning]
+}
+
+test "the questions come between the crab and the ending, and start with answers" {
+  tab = open_tab("/")
+  expect tab.texts(css("#stray + #asking:has(+ #ending) h2 small")) == ["5 · The questions"]
+  expect tab.texts(css("#asking h4")) == Sample.all.map(sample => Text(sample.title))
+  expect said_of(tab, :candlenut) == "93% before AD 1350"
+  expect_undisturbed_answers(tab)
+}
+
+test "a chance reads 0% or 100% only beyond a sample's last possible year, however unlikely" {
+  tab = open_tab("/")
+  for (at, chance) in [(1283, "0%"), (1284, "under 1%"), (1340, "47%")] {
+    set_year(tab, at)
+    expect said_of(tab, :candlenut) == "{chance} before AD {at}"
+  }
+
+  for (at, chance) in [(1387, "over 99%"), (1388, "100%")] {
+    set_year(tab, at)
+    expect said_of(tab, :charcoal) == "{chance} before AD {at}"
+  }
+
+  expect tab.attribute("Before the year", "min") == "1200"
+  set_year(tab, 1200)
+  expect chances(tab) == List.filled(6, Text("0%"))
+
+  expect tab.attribute("Before the year", "max") == "1500"
+  set_year(tab, 1500)
+  expect chances(tab) == List.filled(6, Text("100%"))
+}
+
+fn outline(tab: BrowserTab, path: Str) -> Text {
+  tab.attribute(css("#asking .layer-candlenut {path}"), "d") else panic("there's no hill")
+}
+
+test "the part of a hill that's earlier than the year is shaded, unlikely years and all" {
+  tab = open_tab("/")
+  whole = outline(tab, ".whole")
+  set_year(tab, 1340)
+  expect whole.starts_with("M1283,0 ")
+  expect outline(tab, ".before") == "{whole.cut_text("L1340.5,").0}L1340,0 Z "
+  set_year(tab, 1283)
+  expect outline(tab, ".before") == ""
+  set_year(tab, 1500)
+  expect outline(tab, ".before") == whole and outline(tab, ".whole") == whole
+}
+
+test "a sample that's set aside says so, and has no chance, no hill and no say" {
+  tab = open_tab("/")
+  tab.click("Use Pearl shell")
+  tab.click("Use Giant clam")
+  expect said_of(tab, :coconut) == "40% before AD 1350"
+  expect said_of(tab, :charcoal) == "86% before AD 1350"
+  expect said_of(tab, :pearl) == "Set aside" and said_of(tab, :clam) == "Set aside"
+  expect tab.count(css("#asking .layer-clam .strip path")) == 0
+}
+
+test "the crab's buttons act on the one trench, and strain brings a warning" {
+  tab = open_tab("/")
+  press_scene(tab, "Down a burrow")
+  expect tab.texts(css("#stray h4"))[5] == "Stray shell"
+  expect tab.texts(css("#stray [aria-pressed=true], #asking [aria-pressed=true]"))
+    == ["Down a burrow", "Down a burrow"]
+  expect_burrow_answers(tab)
+
+  tab.click("Use Stray shell")
+  expect cautions(tab) == [] and said_of(tab, :candlenut) == "93% before AD 1350"
+}
+
+test "a conflict has no answers, and what was asked is answered when it ends" {
+  tab = open_tab("/")
+  answers = css("#asking .chance, #asking .strip path")
+  set_year(tab, 1300)
+  expect tab.count(answers) == 18
+
+  press_scene(tab, "A later shell")
+  expect cautions(tab) == [no_answer] and tab.count(answers) == 0
+
+  press_scene(tab, "Left on top")
+  expect cautions(tab) == [] and said_of(tab, :clam) == "13% before AD 1300"
+}
+
+test "one sample alone still has a chance, and an empty trench has none" {
+  tab = open_tab("/")
+  for sample in Sample.all {
+    if sample != :candlenut { tab.click("Use {sample.title}") }
+  }
+
+  expect chances(tab) == ["65%"] and said_of(tab, :candlenut) == "65% before AD 1350"
+  tab.click("Use Candlenut")
+  expect chances(tab) == [] and cautions(tab) == []
+}
+
+test "the answers follow a held sample, and go back if the move is canceled" {
+  tab = open_tab("/")
+  tab.press_in("Move Stray shell", "space")
+  for _ in 0..5 { tab.press("down") }
+  expect_burrow_answers(tab)
+  tab.press("escape")
+  expect_undisturbed_answers(tab)
+}
