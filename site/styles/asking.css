@@ -8,11 +8,39 @@
 .chance b { font-size: .95rem; color: var(--lagoon) }
 #asking .badge { margin-left: auto }
 
+/* The line is dragged in a field that lies over the years of every layer. */
+.crossed { position: relative; padding-top: 2.1rem; user-select: none }
+.crossed .field { position: absolute; inset: 0 0 0 calc(var(--soil-width) + var(--soil-gap)); height: auto; cursor: ew-resize }
+
+/* A finger drags the line from here, and can still scroll the page up and down. */
+.year-line { position: absolute; inset-block: 0; width: 44px; translate: -50% 0; cursor: grab; touch-action: pan-y }
+.year-line::before { content: ""; position: absolute; inset: 2rem 21px 0; background: var(--ink) }
+
+.year-line > span {
+  display: grid;
+  place-content: center;
+  justify-items: center;
+  height: 2rem;
+  border-radius: 8px;
+  background: var(--ink);
+  color: var(--sheet);
+  font: 700 .8rem/1 var(--font-sans);
+}
+
+/* The line passes behind a row's words. */
+.crossed .summary > * { z-index: 1; pointer-events: none }
+.crossed .chance { background: var(--sheet) }
+
 .passage figcaption .caution { --tone: var(--caution); margin: 0; padding: .7rem 1rem; border-radius: 10px; background: color-mix(in srgb, var(--tone) 11%, transparent); color: var(--tone); font-weight: 600 }
 .passage figcaption .caution.conflict { --tone: var(--alarm) }
 
+@media (max-width: 60rem) {
+  .crossed .chance { background: var(--sand) }
+}
+
 @media (max-width: 40rem) {
-  .chance { width: 100%; font-size: .78rem }
+  #asking .summary { flex-flow: column; align-items: start }
+  .chance { font-size: .78rem }
   .chance b { font-size: .85rem }
   #asking .badge { margin-left: 0 }
 }

@@ -26,7 +26,7 @@ pub view Chart(
 ) {
   <div class="chart">
     <p class="age-title">"Radiocarbon age from the lab, in years"</p>
-    <DragField ages={ages} age={measurement.age} on.drag={on.drag(value)}>
+    <DragField axis={ages} direction={:up} amount={measurement.age} on.drag={on.drag(value)}>
       for age in ages.ticks() {
         <span class="age-label" aria-hidden="true" style.bottom="{ages.percent(age)}%">
           "{age}"

@@ -1,26 +1,31 @@
-// The area of a chart in which a measurement's band is dragged up and down.
+// An area in which a mark is dragged along an axis, such as a measurement's band or a year's line.
 import ./shapes { Axis }
 
-// How near the band, in pixels, a press takes hold of it. It's half the height of `.handle`.
+// How near the mark, in pixels, a press takes hold of it. It's half as thick as `.handle` and
+// `.year-line` are.
 const reach = 22.0
 
-// `slack` is how far from the pointer the band was when it was picked up, so that it doesn't jump.
-data Grip { pointer: Int, slack: F64, age_before: Int }
+// The way that the axis grows.
+pub type Direction = up | right
 
-pub view DragField(ages: Axis, age: Int, children: view(), on.drag: Int) {
+// `slack` is how far from the pointer the mark was when it was picked up, so that it doesn't jump.
+data Grip { pointer: Int, slack: F64, amount_before: Int }
+
+pub view DragField(axis: Axis, direction: Direction, amount: Int, children: view(), on.drag: Int) {
   var grip: Grip? = none
 
   fn press(event: PointerEvent) {
     if event.button != 0 or @grip is not none { return }
-    distance = F64(age) - age_under(event, ages)
-    is_on_band = distance.abs() * event.height / F64(ages.span()) <= reach
+    distance = F64(amount) - amount_under(event, axis, direction)
+    pixels = if direction == :up { event.height } else { event.width }
+    is_on_mark = distance.abs() * pixels / F64(axis.span()) <= reach
 
     // A finger that lands anywhere else is about to scroll the page.
-    if event.touch and not is_on_band { return }
+    if event.touch and not is_on_mark { return }
     @grip = Grip {
       pointer: event.id,
-      slack: if is_on_band { distance } else { 0.0 },
-      age_before: age,
+      slack: if is_on_mark { distance } else { 0.0 },
+      amount_before: amount,
     }
 
     follow(event)
@@ -28,7 +33,7 @@ pub view DragField(ages: Axis, age: Int, children: view(), on.drag: Int) {
 
   fn follow(event: PointerEvent) {
     if @grip is some(grip) and grip.pointer == event.id {
-      on.drag((age_under(event, ages) + grip.slack).round().to_int_clamped())
+      on.drag((amount_under(event, axis, direction) + grip.slack).round().to_int_clamped())
     }
   }
 
@@ -37,7 +42,7 @@ pub view DragField(ages: Axis, age: Int, children: view(), on.drag: Int) {
   }
 
   fn put_back(event: PointerEvent) {
-    if @grip is some(grip) and grip.pointer == event.id { on.drag(grip.age_before) }
+    if @grip is some(grip) and grip.pointer == event.id { on.drag(grip.amount_before) }
     let_go(event)
   }
 
@@ -54,6 +59,9 @@ pub view DragField(ages: Axis, age: Int, children: view(), on.drag: Int) {
   </div>
 }
 
-fn age_under(event: PointerEvent, ages: Axis) -> F64 {
-  F64(ages.high) - F64(ages.span()) * event.y / event.height
+fn amount_under(event: PointerEvent, axis: Axis, direction: Direction) -> F64 {
+  match direction {
+    :up => F64(axis.high) - F64(axis.span()) * event.y / event.height
+    :right => F64(axis.low) + F64(axis.span()) * event.x / event.width
+  }
 }

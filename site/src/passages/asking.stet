@@ -1,4 +1,6 @@
 // The fifth passage, in which the reader puts two questions to the crab's trench.
+import icons { Icon }
+import ../parts/drag_field { DragField }
 import ../parts/layer { BareLayer, Trench }
 import ../parts/slider { Limits, Slider }
 import ../parts/timeline
@@ -36,12 +38,15 @@ pub view Passage() {
     <figure>
       <Trench>
         view legend() {
-          <span>"Earlier"</span>
-          <span class="key-later">"That year or later"</span>
+          <span>"Before"</span>
+          <span class="key-later">"Not before"</span>
         }
-        <ul class="layers" aria-label="Chances, from the top down">
-          for row in stray.shown_rows key row.find.sample { <li><ChanceRow row={row}/></li> }
-        </ul>
+        <div class="crossed">
+          <ul class="layers" aria-label="Chances, from the top down">
+            for row in stray.shown_rows key row.find.sample { <li><ChanceRow row={row}/></li> }
+          </ul>
+          <YearLine/>
+        </div>
       </Trench>
       <Caution/>
     </figure>
@@ -64,6 +69,19 @@ view ChanceRow(row: Row) {
       </timeline.Strip>
     </div>
   </BareLayer>
+}
+
+view YearLine() {
+  <DragField
+    axis={layer.years}
+    direction={:right}
+    amount={@year}
+    on.drag={@year = year_limits.clamp(value)}
+  >
+    <div class="year-line" style.left="{layer.years.percent(@year)}%" aria-hidden="true">
+      <span>"{@year}"<Icon name={icons.move_horizontal}/></span>
+    </div>
+  </DragField>
 }
 
 // It's there even when it's empty, so that a screen reader hears it change.

@@ -1,5 +1,5 @@
 // The figures here are the owner's.
-import test_tabs { BrowserTab, css, open_tab }
+import test_tabs { BrowserTab, css, open_blank_tab, open_tab }
 import ../rules/midden { Sample }
 
 with test_tabs
@@ -130,4 +130,88 @@ test "the answers follow a held sample, and go back if the move is canceled" {
   expect_burrow_answers(tab)
   tab.press("escape")
   expect_undisturbed_answers(tab)
+}
+
+fn field() -> Text { css("#asking .field") }
+
+// How far across the trench a year begins.
+fn across(tab: BrowserTab, at: Int) -> F64 {
+  tab.bounding_box(field()).width * F64(at - 1200) / 300.0
+}
+
+fn year_shown(tab: BrowserTab) -> Int {
+  expect tab.texts(css(".year-line")) == [tab.value("Before the year")]
+  tab.value("Before the year").to_int() else panic("the slider has no number")
+}
+
+test "the line follows a drag to either end, and stays where it's let go" {
+  tab = open_tab("/")
+  tab.hover(field())
+
+  // A press that's a little to one side takes hold of the line without moving it.
+  tab.point_at(field(), across(tab, 1355), 200.0)
+  tab.pointer_down()
+  expect year_shown(tab) == 1350
+  tab.point_at(field(), across(tab, 1150), 200.0)
+  expect year_shown(tab) == 1200
+  tab.point_at(field(), across(tab, 1520), 300.0)
+  expect year_shown(tab) == 1500
+  tab.point_at(field(), across(tab, 1345), 300.0)
+  tab.pointer_up()
+  tab.point_at(field(), across(tab, 1400), 300.0)
+  expect said_of(tab, :candlenut) == "47% before AD 1340"
+}
+
+test "a press brings the line there, even in a conflict, and the arrow keys move it by a year" {
+  tab = open_tab("/")
+  press_scene(tab, "A later shell")
+  tab.hover(field())
+  tab.point_at(field(), across(tab, 1299), 200.0)
+  tab.pointer_down()
+  tab.pointer_up()
+  tab.press_in("Before the year", "right")
+  expect year_shown(tab) == 1300
+}
+
+test "a finger drags the line only by taking hold of it, and an interrupted drag puts it back" {
+  tab = open_blank_tab()
+  tab.add_touch_screen()
+  tab.visit("/")
+  tab.resize(390, 800)
+  tab.hover(field())
+  tab.finger_down(field(), across(tab, 1450), 200.0)
+  tab.finger_up()
+  expect year_shown(tab) == 1350
+
+  tab.finger_down(field(), across(tab, 1350), 200.0)
+  tab.finger_move(field(), across(tab, 1300), 200.0)
+  tab.finger_up()
+  expect year_shown(tab) == 1300
+
+  tab.finger_down(field(), across(tab, 1300), 200.0)
+  tab.finger_move(field(), across(tab, 1400), 200.0)
+  expect year_shown(tab) == 1400
+  tab.cancel_touch()
+  expect year_shown(tab) == 1300
+}
+
+test "the line stands at its year on every strip, and nothing else moves or overflows as it goes" {
+  set_time_limit(120s)
+  tab = open_tab("/")
+  tab.resize(each(320, 660, 1000), 800)
+  press_scene(tab, "Down a burrow")
+  height = tab.bounding_box(css("#asking")).height
+  for at in [1200, 1295, 1395, 1500] {
+    set_year(tab, at)
+    line = tab.bounding_box(css(".year-line"))
+    for strip in tab.bounding_boxes(css("#asking .trench :is(.strip, .year-labels)")) {
+      expect (line.x + line.width / 2.0).is_near(
+        strip.x + strip.width * F64(at - 1200) / 300.0,
+        0.5,
+      )
+    }
+
+    expect tab.bounding_box(css("#asking")).height == height
+    expect not tab.overflows_horizontally(css("html"))
+  }
 }
