@@ -1,3 +1,4 @@
+#asking h3 { margin: 0; font-size: 1.25rem }
 #asking .slider b { color: var(--lagoon) }
 .legend .key-later::before { background: color-mix(in srgb, var(--lagoon) 16%, transparent); box-shadow: inset 0 0 0 1px var(--lagoon) }
 
@@ -31,8 +32,17 @@
 .crossed .summary > * { z-index: 1; pointer-events: none }
 .crossed .chance { background: var(--sheet) }
 
-.passage figcaption .caution { --tone: var(--caution); margin: 0; padding: .7rem 1rem; border-radius: 10px; background: color-mix(in srgb, var(--tone) 11%, transparent); color: var(--tone); font-weight: 600 }
-.passage figcaption .caution.conflict { --tone: var(--alarm) }
+.caution { --tone: var(--caution); margin: .4rem 0 0; padding: .7rem 1rem; border-radius: 10px; background: color-mix(in srgb, var(--tone) 11%, transparent); color: var(--tone); font-weight: 600 }
+.caution.conflict { --tone: var(--alarm) }
+
+.pair { display: grid; grid-template-columns: repeat(2, minmax(0, 13rem)); gap: .8rem }
+.lengths { padding-inline: .5rem }
+.lengths .strip { height: 5.5rem }
+.passage .lengths .year-title { margin: 0; font-size: .8rem }
+
+@media (width > 60rem) {
+  #asking [role=status] + h3 { margin-block: 1.2rem .5rem }
+}
 
 @media (max-width: 60rem) {
   .crossed .chance { background: var(--sand) }

@@ -7,6 +7,14 @@ pub fn years(period: Period) -> Text {
   if period.first == period.last { "{period.first}" } else { "{period.first}–{period.last}" }
 }
 
+pub fn lengths(span: Period) -> Text {
+  if span.first == span.last {
+    span.first.with_noun("year", "years")
+  } else {
+    "{years(span)} years"
+  }
+}
+
 // Lists items as in "a, b or c".
 pub fn listed(items: [Text], last_joiner: Str) -> Text {
   if items.size <= 1 { return items.join("") }
@@ -36,5 +44,10 @@ pub fn reading(measurement: Measurement) -> Text { "{measurement.age} ± {measur
 
 expect years(Period { first: 1300, last: 1310 }) == "1300–1310"
 expect years(Period { first: 1300, last: 1300 }) == "1300"
+expect lengths(Period { first: 0, last: 1 }) == "0–1 years"
+
+expect [0, 1, 7].map(length => lengths(Period { first: length, last: length })).join(", ")
+  == "0 years, 1 year, 7 years"
+
 expect chance(0) == "under 1%" and chance(1) == "1%"
 expect chance_before(:about(1)) == "1%" and chance_before(:about(99)) == "99%"

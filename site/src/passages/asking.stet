@@ -2,26 +2,36 @@
 import icons { Icon }
 import ../parts/drag_field { DragField }
 import ../parts/layer { BareLayer, Trench }
+import ../parts/period_list { PeriodList }
+import ../parts/shapes { Axis }
 import ../parts/slider { Limits, Slider }
 import ../parts/timeline
 import ../parts/words
-import ../rules/questions
+import ../rules/midden { Sample }
+import ../rules/questions { Interval }
 import ../rules/review { Row }
 import ./stray
 import ./verdict { Badge }
 
 const year_limits = Limits { least: layer.years.low, most: layer.years.high }
+const length_axis = Axis { low: 0, high: 300, tick: 50 }
 
 var year = 1350
+var one = Sample.coconut
+var other = Sample.charcoal
 
 live evidence = questions.evidence_of(stray.shown_finds, stray.set_aside)
+live interval = @evidence?.interval(@one, @other)
 
 pub view Passage() {
   <section id="asking" class="passage">
     <div class="story">
-      <h2><small>"5 · The questions"</small>"Was it before, and how long?"</h2>
+      <h2><small>"5 · The questions"</small>"Ask the trench"</h2>
       <p>
         "People who have seen the ranges ask two things next. Was that meal before AD 1350? And how long did people eat here? The trench can answer both, just as the crab left it. Take every set of dates that keeps the layers in order, and let the likelier sets count for more."
+      </p>
+      <p>
+        "Subtracting one range from another would mislead, and could even give a negative length. So each length is measured within one set of dates."
       </p>
       <p class="prompt">"Drag the line across the trench. Then choose two samples."</p>
     </div>
@@ -36,6 +46,7 @@ pub view Passage() {
       />
     </div>
     <figure>
+      <h3>"Was it before?"</h3>
       <Trench>
         view legend() {
           <span>"Before"</span>
@@ -49,6 +60,18 @@ pub view Passage() {
         </div>
       </Trench>
       <Caution/>
+      <h3>"How long between?"</h3>
+      <div class="pair">
+        <SampleChoice label="One sample" sample={edit @one}/>
+        <SampleChoice label="Another sample" sample={edit @other}/>
+      </div>
+      <figcaption role="status">
+        if @interval is some(found) {
+          <Lengths found={found}/>
+        } else if @evidence is not none {
+          <p>"Choose two different samples that are in use."</p>
+        }
+      </figcaption>
     </figure>
   </section>
 }
@@ -86,11 +109,30 @@ view YearLine() {
 
 // It's there even when it's empty, so that a screen reader hears it change.
 view Caution() {
-  <figcaption role="status">
+  <div role="status">
     if @evidence is none {
       <p class="caution conflict">"No dates fit this order, so the trench can’t answer."</p>
     } else if stray.shown_rows.any(row => row.standing == :strained) {
       <p class="caution">"The trench is under strain, so these answers deserve less trust."</p>
     }
-  </figcaption>
+  </div>
+}
+
+view SampleChoice(label: Str, edit sample: Sample) {
+  <label>
+    {label}
+    <select value={edit @sample}>
+      for choice in Sample.all { <option value={choice.name}>{choice.title}</option> }
+    </select>
+  </label>
+}
+
+view Lengths(found: Interval) {
+  <div class="lengths" aria-hidden="true">
+    <timeline.Strip years={length_axis}><timeline.Hills estimate={found.lengths}/></timeline.Strip>
+    <timeline.YearLabels years={length_axis}/>
+    <p class="year-title">"Years between. Higher hills are likelier."</p>
+  </div>
+  <p>"From the {found.deeper.title.lower_ascii()} to the {found.higher.title.lower_ascii()}:"</p>
+  <PeriodList estimate={found.lengths} scale={:length}/>
 }

@@ -6,10 +6,24 @@ with test_tabs
 
 const strain_warning = "The trench is under strain, so these answers deserve less trust."
 const no_answer = "No dates fit this order, so the trench can’t answer."
+const no_pair = "Choose two different samples that are in use."
 
 fn press_scene(tab: BrowserTab, title: Str) { tab.click(css("#asking button", text: title)) }
 
 fn set_year(tab: BrowserTab, to: Int) { tab.type("Before the year", "{to}") }
+
+fn choose(tab: BrowserTab, first: Sample, second: Sample) {
+  tab.type("One sample", first.title)
+  tab.type("Another sample", second.title)
+}
+
+// The spans, their chances and the gaps, in the order that they're listed.
+fn lengths_shown(tab: BrowserTab) -> List<Text> {
+  tab.texts(css("#asking .period > *, #asking .gap"))
+}
+
+// All that's shown under the two choices.
+fn caption(tab: BrowserTab) -> List<Text> { tab.texts(css("#asking figcaption > *")) }
 
 // From the top down.
 fn chances(tab: BrowserTab) -> List<Text> { tab.texts(css("#asking .chance b")) }
@@ -23,12 +37,14 @@ fn cautions(tab: BrowserTab) -> List<Text> { tab.texts(css("#asking .caution")) 
 
 fn expect_undisturbed_answers(tab: BrowserTab) {
   expect chances(tab) == ["under 1%", "under 1%", "5%", "93%", "over 99%", "over 99%"]
+  expect lengths_shown(tab) == ["123–155 years", "96% chance"]
   expect cautions(tab) == []
 }
 
 fn expect_burrow_answers(tab: BrowserTab) {
   expect tab.texts(css("#asking h4"))[4..] == ["Oven charcoal", "Stray shell"]
   expect chances(tab) == ["0%", "0%", "0%", "0%", "under 1%", "100%"]
+  expect lengths_shown(tab) == ["20–52 years", "95% chance"]
   expect cautions(tab) == [strain_warning]
 }
 
@@ -37,6 +53,7 @@ test "the questions come between the crab and the ending, and start with answers
   expect tab.texts(css("#stray + #asking:has(+ #ending) h2 small")) == ["5 · The questions"]
   expect tab.texts(css("#asking h4")) == Sample.all.map(sample => Text(sample.title))
   expect said_of(tab, :candlenut) == "93% before AD 1350"
+  expect tab.is_visible("From the oven charcoal to the burnt coconut:")
   expect_undisturbed_answers(tab)
 }
 
@@ -77,6 +94,41 @@ test "the part of a hill that's earlier than the year is shaded, unlikely years 
   expect outline(tab, ".before") == whole and outline(tab, ".whole") == whole
 }
 
+test "two samples give the same length in either order, and one sample twice gives none" {
+  tab = open_tab("/")
+  for (first, second) in [(Sample.candlenut, Sample.clam), (Sample.clam, Sample.candlenut)] {
+    choose(tab, first, second)
+    expect lengths_shown(tab) == ["0–49 years", "95% chance"]
+    expect tab.is_visible("From the giant clam to the candlenut:")
+  }
+
+  choose(tab, :clam, :clam)
+  expect caption(tab) == [no_pair] and chances(tab).size == 6
+}
+
+test "likely lengths are listed and drawn apart, with the gap between them" {
+  tab = open_tab("/")
+  tab.click("Use Pearl shell")
+  tab.click("Use Giant clam")
+  expect lengths_shown(tab)
+    == ["20–82 years", "51% chance", "41 unlikely years", "124–155 years", "44% chance"]
+
+  hills = tab.attribute(css(".lengths .likely"), "d") else ""
+  expect hills.words().list().filter(step => step.ends_with(",0")).join(" ")
+    == "M20,0 L83,0 M124,0 L156,0"
+  expect tab.attribute(css(".lengths .strip"), "viewBox") == "0 -104 300 120"
+  expect tab.texts(css(".lengths .year-labels span")).join(" ") == "0 50 100 150 200 250 300"
+}
+
+test "a chosen sample that's set aside stays chosen, and is answered for when it's back" {
+  tab = open_tab("/")
+  sample = each(Sample.coconut, Sample.charcoal)
+  tab.click("Use {sample.title}")
+  expect caption(tab) == [no_pair]
+  tab.click("Use {sample.title}")
+  expect_undisturbed_answers(tab)
+}
+
 test "a sample that's set aside says so, and has no chance, no hill and no say" {
   tab = open_tab("/")
   tab.click("Use Pearl shell")
@@ -97,19 +149,31 @@ test "the crab's buttons act on the one trench, and strain brings a warning" {
 
   tab.click("Use Stray shell")
   expect cautions(tab) == [] and said_of(tab, :candlenut) == "93% before AD 1350"
+  expect lengths_shown(tab) == ["123–155 years", "96% chance"]
 }
 
 test "a conflict has no answers, and what was asked is answered when it ends" {
   tab = open_tab("/")
   answers = css("#asking .chance, #asking .strip path")
+  choose(tab, :clam, :charcoal)
   set_year(tab, 1300)
-  expect tab.count(answers) == 18
+  expect tab.count(answers) == 20
 
   press_scene(tab, "A later shell")
-  expect cautions(tab) == [no_answer] and tab.count(answers) == 0
+  expect cautions(tab) == [no_answer] and tab.count(answers) == 0 and caption(tab) == []
 
   press_scene(tab, "Left on top")
   expect cautions(tab) == [] and said_of(tab, :clam) == "13% before AD 1300"
+  expect lengths_shown(tab) == ["25–73 years", "95% chance"]
+}
+
+test "a conflict says only that it can't answer, whichever samples are chosen" {
+  tab = open_tab("/")
+  press_scene(tab, "A later shell")
+  tab.click("Use Giant clam")
+  choose(tab, :coconut, each(Sample.coconut, Sample.clam))
+  expect cautions(tab) == [no_answer] and caption(tab) == []
+  expect said_of(tab, :clam) == "Set aside" and said_of(tab, :stray) == "In conflict"
 }
 
 test "one sample alone still has a chance, and an empty trench has none" {
@@ -119,8 +183,9 @@ test "one sample alone still has a chance, and an empty trench has none" {
   }
 
   expect chances(tab) == ["65%"] and said_of(tab, :candlenut) == "65% before AD 1350"
+  expect caption(tab) == [no_pair]
   tab.click("Use Candlenut")
-  expect chances(tab) == [] and cautions(tab) == []
+  expect chances(tab) == [] and cautions(tab) == [] and caption(tab) == [no_pair]
 }
 
 test "the answers follow a held sample, and go back if the move is canceled" {
