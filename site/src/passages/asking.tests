@@ -1,5 +1,5 @@
 // The figures here are the owner's.
-import test_tabs { BrowserTab, css, open_blank_tab, open_tab }
+import test_tabs { BrowserTab, css, open_blank_tab, open_tab, wait }
 import ../rules/midden { Sample }
 
 with test_tabs
@@ -278,5 +278,18 @@ test "the line stands at its year on every strip, and nothing else moves or over
 
     expect tab.bounding_box(css("#asking")).height == height
     expect not tab.overflows_horizontally(css("html"))
+  }
+}
+
+test "a button stays under the finger, though pressing it changes the height of the passage above" {
+  set_time_limit(120s)
+  tab = open_tab("/")
+  tab.resize(each(390, 1280), 1000)
+  tab.hover(css("#asking .choices"))
+  before = tab.bounding_box(css("#asking .choices")).y
+  for title in ["A later shell", "Down a burrow", "Left on top"] {
+    press_scene(tab, title)
+    wait(50ms)
+    expect tab.bounding_box(css("#asking .choices")).y.is_near(before, 1.0)
   }
 }

@@ -134,12 +134,15 @@ view Controls() {
   </div>
 }
 
-pub view Scenes() {
+pub view Scenes(on.show) {
   <div class="choices" role="group" aria-label="What happened to the stray shell">
     for scene in Scene.all {
       <button
         aria-pressed={@finds == scene.finds() and @set_aside.is_empty()}
-        on.click={show(scene)}
+        on.click={
+          show(scene)
+          on.show()
+        }
       >
         {scene.title}
       </button>
