@@ -33,11 +33,25 @@ pub fn spreads_of(layers: [Weights]) -> List<Spread>? {
 
   trimmed = try order.trim(layers)
   shares = weighing.share_out(trimmed)
+  prove every upper in 0..shares.size {
+    every lower in 0..upper { weighing.are_no_later(shares[lower], shares[upper]) }
+  } by {
+    no_later_all_the_way(shares, lower, upper)
+  }
+
   List.filled_by(layers.size, layer => Spread {
     first: trimmed[layer].find_where(weight => weight > 0) else never,
     last: trimmed[layer].find_last_where(weight => weight > 0) else never,
     shares: shares[layer],
   })
+}
+
+proof fn no_later_all_the_way(shares: [Shares], lower: Int, upper: Int) {
+  require 0 <= lower < upper < shares.size
+  require every layer in 1..shares.size { weighing.are_no_later(shares[layer - 1], shares[layer]) }
+  claim weighing.are_no_later(shares[lower], shares[upper])
+
+  if lower < upper - 1 { no_later_all_the_way(shares, lower, upper - 1) }
 }
 
 pub spec fn are_spreads_of(spreads: [Spread], layers: [Weights]) -> Bool {

@@ -7,6 +7,8 @@ import ./order { is_history }
 import ./periods { Weight, Weights, allows, max_weight }
 import ./weighing
 
+part proofs/lengths
+
 // Whether some history puts this many years between the two layers.
 pub spec fn can_be_apart(layers: [Weights], lower: Int, upper: Int, length: Int) -> Bool {
   any years: List<Int> {
@@ -20,7 +22,7 @@ pub fn weigh_lengths(layers: [Weights], lower: Size, upper: Size) -> Weights {
   proved require weighing.is_within_limits(layers) and order.has_history(layers)
   proved require lower < upper < layers.size
   claim never panics
-  claim result.size <= layers[0].size
+  claim result.size <= layers[0].size and result.sum() > 0
   claim every length: Int {
     allows(result, length) == can_be_apart(layers, lower, upper, length)
   }
@@ -33,10 +35,14 @@ pub fn weigh_lengths(layers: [Weights], lower: Size, upper: Size) -> Weights {
   (from, to) = (earliest[0], latest[layers.size - 1] + 1)
   totals = total_weights(layers.map(weights => weights[from..to].map(it => F64(it))), lower, upper)
   peak = totals.max() else 1.0
-  List.filled_by(possible.size, length => {
+  scaled: Weights = List.filled_by(possible.size, length => {
     if not possible[length] { return 0 }
     (F64(max_weight) * (totals[length] / peak)).round().to_int_clamped(1, max_weight)
   })
+
+  prove can_be_apart(layers, lower, upper, earliest[upper] - earliest[lower])
+  prove allows(scaled, earliest[upper] - earliest[lower])
+  scaled
 }
 
 fn possible_lengths(
@@ -46,11 +52,32 @@ fn possible_lengths(
   lower: Size,
   upper: Size,
 ) -> List<Bool> {
+  proved require are_bounds(layers, earliest, latest) and weighing.is_within_limits(layers)
+  proved require lower < upper < layers.size
+  claim never panics
+  claim result.size == latest[upper] - earliest[lower] + 1
+  claim every length: Int {
+    (0 <= length < result.size and result[length]) == can_be_apart(layers, lower, upper, length)
+  }
+
   var possible = List.filled(latest[upper] - earliest[lower] + 1, false)
   for start in earliest[lower]..=latest[lower] {
+    invariant possible.size == latest[upper] - earliest[lower] + 1
+    invariant every length, is_found in possible {
+      is_found == starts_before(layers, lower, upper, length, start)
+    }
+
     if layers[lower][start] == 0 { continue }
-    soonest = soonest_from(layers, earliest, lower, start)
+    soonest = soonest_from(layers, earliest, latest, lower, start)
+    proof ends_are_between(layers, soonest, latest, lower, upper)
+    spec before = possible
     for end in soonest[upper]..=latest[upper] {
+      invariant possible.size == before.size and every length, is_found in possible {
+        is_found
+          == (before[length]
+            or (soonest[upper] <= start + length < end and allows(layers[upper], start + length)))
+      }
+
       if layers[upper][end] > 0 { possible[end - start] = true }
     }
   }
@@ -59,10 +86,36 @@ fn possible_lengths(
 }
 
 // The earliest history that gives the lower layer this year.
-fn soonest_from(layers: [Weights], earliest: [Int], lower: Size, start: Int) -> List<Int> {
+fn soonest_from(
+  layers: [Weights],
+  earliest: [Int],
+  latest: [Int],
+  lower: Size,
+  start: Int,
+) -> List<Int> {
+  proved require are_bounds(layers, earliest, latest) and lower < layers.size
+  proved require earliest[lower] <= start <= latest[lower] and allows(layers[lower], start)
+  claim never panics
+  claim result[lower] == start and is_soonest(layers, result, lower)
+
   var years: List<Int> = earliest
   years[lower] = start
   for layer in lower + 1..layers.size {
+    invariant years.size == layers.size and years[lower] == start
+    invariant every done in 0..layer {
+      allows(layers[done], years[done]) and years[done] <= latest[done]
+    }
+
+    invariant every done in 0..layer {
+      every under in 0..done { years[under] <= years[done] }
+    }
+
+    invariant every other: List<Int> {
+      if is_history(layers, other) and other[lower] == start {
+        every done in 0..layer { years[done] <= other[done] }
+      }
+    }
+
     years[layer] = order.first_allowed_from(layers[layer], years[layer - 1]) else never
   }
 
@@ -71,6 +124,11 @@ fn soonest_from(layers: [Weights], earliest: [Int], lower: Size, start: Int) -> 
 
 // The total weight of the histories that give each length.
 fn total_weights(layers: [List<F64>], lower: Size, upper: Size) -> List<F64> {
+  proved require lower < upper < layers.size and layers[0].size > 0
+  proved require every weights in layers { weights.size == layers[0].size }
+  claim never panics
+  claim result.size == layers[0].size
+
   size = layers[0].size
   below = ways_from(0, layers[..lower + 1], size)
 
@@ -94,6 +152,10 @@ fn total_weights(layers: [List<F64>], lower: Size, upper: Size) -> List<F64> {
 // The total weight of the ways to date these layers in order, with none before `start`, by how many
 // years after it the top one is.
 fn ways_from(start: Size, layers: [List<F64>], size: Size) -> List<F64> {
+  proved require start < size and every weights in layers { weights.size == size }
+  claim never panics
+  claim result.size == size - start
+
   var ways = List.filled(size - start, 0.0)
   ways[0] = 1.0
   for weights in layers {

@@ -4,8 +4,11 @@ import ./calibration { Estimate }
 import ./earlier { Chance, Spread, rank }
 import ./lengths
 import ./midden { Find, Sample, are_dates_of }
+import ./order
 import ./periods { Weights, allows, covers, is_likely }
 import ./weighing { max_layers }
+
+part proofs/questions
 
 // What the finds in use say together. Every answer comes from one of these, and a conflict has
 // none.
@@ -26,6 +29,7 @@ pub fn evidence_of(finds: [Find], set_aside: [Sample]) -> Evidence? {
 
   used = finds.filter(find => not set_aside.has(find.sample))
   layers = midden.deepest_first(used)
+  proof midden.dates_turn_over(used, layers)
   Evidence { spreads: try earlier.spreads_of(layers), finds: used, layers }
 }
 
@@ -55,7 +59,9 @@ pub fn Evidence.chance_before(self, sample: Sample, year: Int) -> Chance? {
     }
   }
 
-  @spreads[@layer_at(try @depth_of(sample))].chance_before(year)
+  depth = try @depth_of(sample)
+  proof years_turn_over(@finds, @layers, depth)
+  @spreads[@layer_at(depth)].chance_before(year)
 }
 
 // Neither a deeper sample nor a later year ever has a lower chance.
@@ -117,10 +123,15 @@ pub fn Evidence.interval(self, one: Sample, other: Sample) -> Interval? {
   if one == other { return none }
   (first, second) = (try @depth_of(one), try @depth_of(other))
   (deeper, higher) = (max(first, second), min(first, second))
+  proof midden.dates_turn_over(@finds, @layers)
+  proof lengths_turn_over(@finds, @layers, deeper, higher)
   weights = lengths.weigh_lengths(@layers, @layer_at(deeper), @layer_at(higher))
+  likely = periods.keep_likely(weights)
+  prove likely.sum() > 0
+  prove any length in 0..likely.size { allows(likely, length) }
   Interval {
     deeper: @finds[deeper].sample,
     higher: @finds[higher].sample,
-    lengths: Estimate { periods: periods.periods_of(periods.keep_likely(weights)), weights },
+    lengths: Estimate { periods: periods.periods_of(likely), weights },
   }
 }

@@ -10,7 +10,7 @@ pub spec fn are_layers_of(layers: [Weights], finds: [Find]) -> Bool {
   }
 }
 
-proof fn dates_turn_over(finds: [Find], layers: [Weights]) {
+pub proof fn dates_turn_over(finds: [Find], layers: [Weights]) {
   require are_layers_of(layers, finds), finds.size <= max_layers
   claim order.has_history(layers) == can_be_ordered(finds)
   claim every depth in 0..finds.size {
