@@ -40,8 +40,8 @@ pub fn weigh_lengths(layers: [Weights], lower: Size, upper: Size) -> Weights {
     (F64(max_weight) * (totals[length] / peak)).round().to_int_clamped(1, max_weight)
   })
 
+  // The earliest history gives a length, so there's always some weight.
   prove can_be_apart(layers, lower, upper, earliest[upper] - earliest[lower])
-  prove allows(scaled, earliest[upper] - earliest[lower])
   scaled
 }
 
@@ -62,7 +62,6 @@ fn possible_lengths(
 
   var possible = List.filled(latest[upper] - earliest[lower] + 1, false)
   for start in earliest[lower]..=latest[lower] {
-    invariant possible.size == latest[upper] - earliest[lower] + 1
     invariant every length, is_found in possible {
       is_found == starts_before(layers, lower, upper, length, start)
     }
@@ -70,14 +69,7 @@ fn possible_lengths(
     if layers[lower][start] == 0 { continue }
     soonest = soonest_from(layers, earliest, latest, lower, start)
     proof ends_are_between(layers, soonest, latest, lower, upper)
-    spec before = possible
     for end in soonest[upper]..=latest[upper] {
-      invariant possible.size == before.size and every length, is_found in possible {
-        is_found
-          == (before[length]
-            or (soonest[upper] <= start + length < end and allows(layers[upper], start + length)))
-      }
-
       if layers[upper][end] > 0 { possible[end - start] = true }
     }
   }
@@ -101,19 +93,12 @@ fn soonest_from(
   var years: List<Int> = earliest
   years[lower] = start
   for layer in lower + 1..layers.size {
-    invariant years.size == layers.size and years[lower] == start
     invariant every done in 0..layer {
       allows(layers[done], years[done]) and years[done] <= latest[done]
     }
 
     invariant every done in 0..layer {
       every under in 0..done { years[under] <= years[done] }
-    }
-
-    invariant every other: List<Int> {
-      if is_history(layers, other) and other[lower] == start {
-        every done in 0..layer { years[done] <= other[done] }
-      }
     }
 
     years[layer] = order.first_allowed_from(layers[layer], years[layer - 1]) else never

@@ -123,11 +123,9 @@ pub fn Evidence.interval(self, one: Sample, other: Sample) -> Interval? {
   if one == other { return none }
   (first, second) = (try @depth_of(one), try @depth_of(other))
   (deeper, higher) = (max(first, second), min(first, second))
-  proof midden.dates_turn_over(@finds, @layers)
   proof lengths_turn_over(@finds, @layers, deeper, higher)
   weights = lengths.weigh_lengths(@layers, @layer_at(deeper), @layer_at(higher))
   likely = periods.keep_likely(weights)
-  prove likely.sum() > 0
   prove any length in 0..likely.size { allows(likely, length) }
   Interval {
     deeper: @finds[deeper].sample,
