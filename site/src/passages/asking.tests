@@ -197,6 +197,54 @@ test "the answers follow a held sample, and go back if the move is canceled" {
   expect_undisturbed_answers(tab)
 }
 
+test "the answers follow the stray shell's slider, and a shell that the mouse is holding" {
+  tab = open_tab("/")
+  tab.type("Stray shell’s lab result", "840")
+  expect said_of(tab, :stray) == "0% before AD 1350"
+  expect tab.texts(css("#asking .layer-stray small")) == ["Lab 840 − 400"]
+
+  tab.hover(css("#stray .layer-pearl .soil"))
+  tab.point_at(css("#stray .layer-stray .soil"), 60.0, 30.0)
+  tab.pointer_down()
+  tab.point_at(css("#stray .layers"), 60.0, 80.0)
+  tab.point_at(css("#stray .layers"), 60.0, 135.0)
+  expect tab.texts(css("#asking h4"))[1] == "Stray shell" and cautions(tab) == [no_answer]
+}
+
+test "the narrowest fit is a span of one length" {
+  tab = open_tab("/")
+  tab.press_in("Move Stray shell", "space")
+  for key in ["down", "space"] { tab.press(key) }
+
+  // The shell's first possible year is then the coconut's last.
+  tab.type("Stray shell’s lab result", "850")
+  choose(tab, :stray, :coconut)
+  expect lengths_shown(tab) == ["0 years", "100% chance"]
+}
+
+// A chance's words as a number, with "under 1%" and "over 99%" between their neighbors.
+fn level(chance: Str) -> F64 {
+  match chance {
+    "under 1%" => 0.5
+    "over 99%" => 99.5
+    else => chance.strip_suffix("%")?.to_float() else panic("that isn't a chance")
+  }
+}
+
+test "as the page words them, chances never fall with depth or with the year" {
+  set_time_limit(120s)
+  tab = open_tab("/")
+  press_scene(tab, each("Left on top", "Down a burrow"))
+  var before = List.filled(6, 0.0)
+  for at in 1200..=1500 by 5 {
+    set_year(tab, at)
+    levels = chances(tab).map(chance => level(chance))
+    expect levels == levels.sorted()
+    for depth in 0..6 { expect levels[depth] >= before[depth] }
+    before = levels
+  }
+}
+
 fn field() -> Text { css("#asking .field") }
 
 // How far across the trench a year begins.

@@ -1,4 +1,7 @@
 // The expected figures are the owner's.
+import random
+import ./review
+import ./trench_checks { fault_in_answers, least_age, most_age }
 
 fn on_top() -> List<Find> { [Sample.stray.as_found()] + midden.trench() }
 
@@ -50,4 +53,16 @@ test "a conflict leaves nothing to ask, unless its way out is set aside" {
 test "an empty trench has no conflict, and no answers" {
   evidence = asked(on_top(), Sample.all)
   expect evidence.chance_before(:clam, 1350) is none and evidence.interval(:clam, :pearl) is none
+}
+
+// slow/every_trench.stet tries them all.
+test "the answers agree with the samples' hills in shuffled trenches of any size" {
+  set_time_limit(120s)
+  var rng = random.new(1)
+  for _ in 0..300 {
+    var finds = at_bottom(least_age + rng.below(most_age - least_age + 1))
+    rng.shuffle(edit finds)
+    finds.truncate(6 - rng.below(3) * rng.below(4))
+    expect fault_in_answers(finds, review.review(finds, [])) == none
+  }
 }

@@ -1,8 +1,9 @@
 // Checks of the trenches that a reader can make in the crab's passage. The page doesn't use them.
-// They aren't in a .tests file because slow/every_trench.stet shares them with review.tests.
+// They aren't in a .tests file because slow/every_trench.stet shares them with the rules' tests.
 import ./curve
 import ./midden { Find }
 import ./periods { Weight }
+import ./questions { Evidence }
 import ./review { Row }
 
 // The ends of the stray shell's slider.
@@ -107,6 +108,56 @@ fn fault_in_shifts(rows: [Row]) -> Text? {
   }
 
   none
+}
+
+// Says what's wrong with the answers to the two questions, given sound rows for the same finds.
+pub fn fault_in_answers(finds: [Find], rows: [Row]) -> Text? {
+  hills = rows.filter_map(row => row.combined?.weights)
+  evidence = questions.evidence_of(finds, []) else {
+    return if hills.is_empty() { none } else { "a trench that fits has no answers" }
+  }
+
+  if hills.size != finds.size { return "a conflict has answers" }
+  for deeper, find in finds {
+    if fault_in_chances(evidence, find, hills[deeper]) is some(fault) { return fault }
+    for higher in 0..deeper {
+      name = "From {find.sample.title} to {finds[higher].sample.title}"
+      found = evidence.interval(find.sample, finds[higher].sample) else return "{name}: no length"
+      lengths = found.lengths.weights
+      if lengths.size > 300 { return "{name}: a length is off the axis" }
+
+      // However the two samples' years depend on each other, their averages are this far apart.
+      apart = mean(hills[higher]) - mean(hills[deeper])
+      if (mean(lengths) - apart).abs() > 0.001 { return "{name}: the average length is wrong" }
+    }
+  }
+
+  none
+}
+
+// A chance has to be the share of its sample's hill that's shaded.
+fn fault_in_chances(evidence: Evidence, find: Find, hill: [Weight]) -> Text? {
+  name = find.sample.title
+  total = F64(hill.sum())
+  for year in 1200..=1500 by 25 {
+    shaded = 100.0 * F64(hill[..year].sum()) / total
+    chance = evidence.chance_before(find.sample, year) else return "{name} has no chance"
+    is_right = match chance {
+      :impossible => shaded == 0.0
+      :about(percent) => (F64(percent) - shaded).abs() < 0.5001
+      :certain => shaded == 100.0
+    }
+
+    if not is_right { return "{name} has the wrong chance before {year}" }
+  }
+
+  none
+}
+
+fn mean(weights: [Weight]) -> F64 {
+  var total = 0.0
+  for at, weight in weights { total += F64(at) * F64(weight) }
+  total / F64(weights.sum())
 }
 
 // How far a sample's chance has moved. It adds up the chance that has crossed each New Year, going
