@@ -64,6 +64,15 @@ view Method() {
         "A sample is strained if the years left to it suit its result less than 60% as well as its own years do. “Pushed” compares the average of its years with and without the stray shell."
       </li>
       <li>
+        "Both questions are answered from all the sets of possible dates that keep the order of the samples in use. A set counts for more the better its years suit the results, and unlikely years count too. In a conflict there are no such sets, so there are no answers. Under strain there are, but they deserve less trust."
+      </li>
+      <li>
+        "The chance of being before a year leaves out that year itself, and goes to the nearest whole percent. It reads “0%” only if no set has the sample earlier, and “100%” only if every set has. Otherwise what would round to those reads “under 1%” or “over 99%”. A sample that’s set aside has no chance."
+      </li>
+      <li>
+        "A length is the higher sample’s year less the deeper one’s, within one set of dates, so it may be 0 but is never negative. The likely lengths are the likeliest ones that add up to a 95% chance, and they’re never merged across an unlikely gap. People may have eaten here before the deepest sample, and after the highest."
+      </li>
+      <li>
         "Real studies use a separate curve for the ocean and a local correction whose error all the shells share. They also model when a site began and ended. Here, one number stands for the sea, and each shell’s error is its own."
       </li>
     </ul>

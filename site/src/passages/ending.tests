@@ -24,3 +24,10 @@ test "the note on the method says which samples a conflict marks" {
   expect note.contains("Every sample that belongs to such a group is marked “In conflict”")
   expect not note.contains("at a time")
 }
+
+test "the note on the method says how the two questions are answered" {
+  note = method_note(open_tab("/"))
+  expect note.contains("all the sets of possible dates that keep the order of the samples in use")
+  expect note.contains("“0%” only if no set has the sample earlier, and “100%” only if every set")
+  expect note.contains("the higher sample’s year less the deeper one’s, within one set of dates")
+}
