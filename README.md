@@ -6,6 +6,7 @@ A page that shows why radiocarbon dates are ranges, through one meal in a Polyne
 2. **The sea.** Take seawater's old carbon off a shell until it matches a nut from the same meal.
 3. **The layers.** Use the order of five samples to trim their ranges, and guess years to see why that works.
 4. **The crab.** Drag a stray shell down the trench to strain the sequence, or break it.
+5. **The questions.** Ask the crab's trench whether a meal was before some year, and how long lay between two.
 
 Everything works by mouse, finger or keyboard, whose focus ring has a contrast of at least 3 to 1 in the light look and the dark. Nothing is saved or sent.
 
@@ -18,6 +19,10 @@ It's written in Stet, whose pages are experimental. It has only been tried in Ch
     stet release        # writes the site to site/dist
 
 In site/src, rules/ has the model and its claims, rules/proofs/ has the longer lemmas, parts/ has the charts, and passages/ has the story.
+
+## An open question
+
+Should a span of lengths read "over 99% chance" where it now reads "100% chance" without being certain? Spans are rounded as the first passage's periods are, so one that holds 99.5% or more reads 100%. It only falls short of certain in 217 of the 540,000 trenches, where two samples are squeezed together.
 
 ## The rules that it keeps
 
@@ -82,26 +87,36 @@ The proofs take each sample's own weights as given, so "possible" means that a y
 - Every conflict has a reason, whose samples really can't be put in order. They could be without any one of them, and they're all marked. Those last two need each sample to be listed once.
 - Working out the rows always ends and never panics, for up to 19 samples with lab ages from 0 to 50,000. Those limits are checked as the page runs. It has six samples.
 
+**The two questions**
+
+- There are answers exactly when the samples in use fit their order. Then every sample in use has a chance, and any two different ones have at least one likely length. No other sample or pair has an answer.
+- A chance is "impossible" exactly when no set of dates in order has the sample earlier than the year, and "certain" exactly when every set has. That those are written "0%" and "100%", and nothing else is, is only tested.
+- A deeper sample never has a lower chance than a higher one, and a later year never has a lower chance than an earlier one. That holds after rounding.
+- A length has some weight exactly when some set of dates in order gives it. So every reported length is really given by one, and none is negative.
+- The spans have every likely length and no other, shortest first, with at least a year between any two. "Likely" is the same rule as for one sample's years.
+- Working out an answer never panics, within the same limits as the rows.
+
 **The guessing game**
 
 - A guess is counted as fitting, and kept, exactly when it makes no deeper sample younger. Otherwise one of its layers is marked as too young.
 - Each year holds as many of the raffle's tickets as it has weight, so no ticket gives a year that's ruled out.
 
-The proofs stop at these values, and say nothing of what a view does with them. Apart from the dating of a stack and its rows, they're about calls that return.
+The proofs stop at these values, and say nothing of what a view does with them. Apart from the dating of a stack, its rows and the answers, they're about calls that return.
 
 ## What's only tested
 
 - **A sample's own weights:** the curve, the bell around a measurement, the limit of three standard errors and the error of the sea's correction. The page's own figures were compared with a separate calculation.
 - **A stack's weights,** and so which of its possible years are the likely ones. They're compared with a model that lists every history, and with a plain calculation on real measurements and on 19 layers.
+- **The size of each chance, and the weight of each length,** and so which lengths are the likely ones. They're compared with the model that lists every history, and with the owner's figures. In every trench, the chances at every 25th year are checked against the samples' hills, each pair's average length against the two average years, and that no length runs off the axis. `stet test` tries 300 of those trenches.
 - **How much a combined range holds.** slow/every_trench.stet tries all 540,000 trenches that a reader can make, and finds at least the 92.7% that the page promises in each. It takes a few minutes, so `stet test` tries 3,000 of them.
 - **That every conflict has a way out.** It does in all of those trenches, since the five samples other than the stray shell fit in any order. If new data made one that hadn't, the verdict would end "Setting aside just one sample wouldn’t end the conflict."
 - **That the first prompt is true.** The likely years are those where the curve is closest to the band's middle, at every setting.
 - **Strain and the "pushed" years.** A mean year is proved to be within half a year of the exact one. That the right two are compared is only tested, against how far the chance has moved in each trench.
-- **All that the page draws and says,** including the names and years in a conflict's verdict, and that moving, ticking and sliding change the trench as they should. Page tests read back the ranges and the drawings, and cover dragging, touch, the keys, interrupted gestures and narrow screens. The trench's rows keep their heights while a sample is held, or it would jump between places.
+- **All that the page draws and says,** including the names and years in a conflict's verdict, the warning about strain, and that moving, ticking and sliding change the trench and its answers as they should. Page tests read back the ranges and the drawings, and cover dragging, touch, the keys, interrupted gestures and narrow screens. The trench's rows keep their heights while a sample is held, or it would jump between places.
 - **The focus rings.** test/focus_rings.mjs measures each control's ring from pictures, in both looks and at two widths. At the end of a slider's track, Stet's look cuts off one side of the ring, which isn't counted.
 
 That the undisturbed trench has no conflict is tested, and checked as the page runs.
 
 ## Stet's parts
 
-It uses the look, the icons and extra/sortable. It leaves extra/data_table, since the trench's rows are drawings whose order is the point, and mustn't be sorted or filtered. It leaves widgets/tabs, since its choices change one figure and don't swap panels.
+It uses the look, the icons and extra/sortable. It leaves extra/data_table, since the trench's rows are drawings whose order is the point, and mustn't be sorted or filtered. It leaves widgets/tabs, since its choices change one figure and don't swap panels. A sample is chosen from the browser's own select, since six plain names need neither widgets/combobox's typing nor widgets/menus' markup.
