@@ -4,7 +4,9 @@
 import parallel
 import ../site/src/rules/midden { Find }
 import ../site/src/rules/review
-import ../site/src/rules/trench_checks { fault_in, fault_in_answers, least_age, most_age, stacks_of }
+import ../site/src/rules/trench_checks {
+  fault_in, fault_in_answers, least_age, most_age, stacks_of,
+}
 
 fn first_fault(finds: [Find]) -> Text? {
   rows = review.review(finds, [])
