@@ -22,7 +22,7 @@ In site/src, rules/ has the model and its claims, rules/proofs/ has the longer l
 
 ## An open question
 
-Should a span of lengths read "over 99% chance" where it now reads "100% chance" without being certain? Spans are rounded as the first passage's periods are, so one that holds 99.5% or more reads 100%. It only falls short of certain in 217 of the 540,000 trenches, where two samples are squeezed together.
+How should "Round to tens" read where two periods would run into each other? A lab result of 600 ± 20 has two periods only seven years apart, and rounding both would close the gap. The brief says that periods are never merged across an unlikely gap, so the two years beside such a gap stay exact, and the page says why. That happens at about one in eight of the first passage's settings.
 
 ## The rules that it keeps
 
@@ -32,6 +32,8 @@ Should a span of lengths read "over 99% chance" where it now reads "100% chance"
 - Whatever the year, a deeper sample never shows a lower chance of being before it than a higher sample does. Moving the year later never lowers a chance.
 - Every reported length is a whole number of years, never negative, that some set of dates in order really gives. Likely lengths are never merged across an unlikely gap.
 - In a conflict, neither question gets a number or a hill.
+- Rounding to tens never leaves out a likely year. With it off, no year is rounded.
+- No period or span reads "100% chance" unless it's certain.
 
 The brief leaves some words open, so the page decides them, and a note at its end gives the reader its method.
 
@@ -42,6 +44,15 @@ The brief leaves some words open, so the page decides them, and a note at its en
 - A sample is **strained** if its agreement with its own measurement is under 60%.
 - A sample is **pushed** if the stray shell moves its mean year by ten years or more.
 - Periods and gaps are drawn to scale, however short.
+- A period, or a span of lengths, reads "100% chance" only if it holds every possible year or length. Otherwise what would round to 100% reads "over 99% chance", whether or not years are rounded to tens.
+
+**Round to tens** is one switch, shown in the first two passages. It starts off, and stays as it's set through every drag, slide and button. While it's on, in the list under each of those two charts:
+
+- A period's first year goes down to a multiple of ten, and its last year goes up to one. A multiple of ten stays as it is.
+- If that would leave no year between two periods, the two years beside their gap stay exact, and a line under the list says so. Their other ends are still rounded.
+- A period's chance is that of all the years now in it, and a gap counts the years between the periods as they're written.
+- The first passage's heading counts the years as written, and calls them "years" and not "likely years".
+- The charts, the sea's verdict, the later passages and the ending don't change.
 
 In a conflict:
 
@@ -58,7 +69,7 @@ In the questions:
 - A sample's **chance** of being before a year leaves out that year itself, and goes to the nearest whole percent. It reads "0%" only if no set has the sample earlier, and "100%" only if every set has. Otherwise what would round to those reads "under 1%" or "over 99%".
 - A sample that's set aside has no chance and no hill.
 - A **length** is the higher sample's year less the deeper one's, within one set of dates, and may be 0. It takes two different samples that are in use.
-- The **likely lengths** are the likeliest ones that hold 95% of the chance. They're picked, listed and rounded as one sample's years are.
+- The **likely lengths** are the likeliest ones that hold 95% of the chance. They're picked and listed as one sample's years are, but never rounded to tens.
 - If any sample is strained, both answers are given with a warning.
 - In a conflict, one sentence takes the place of both answers, whichever samples are chosen. The trench is drawn with no hills, and the controls still work.
 
