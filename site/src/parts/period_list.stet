@@ -21,7 +21,7 @@ pub view PeriodList(estimate: Estimate, scale: Scale = :calendar) {
             :length => "{words.lengths(period)}"
           }
         </strong>
-        <span>"{words.chance(estimate.percent_in(period))} chance"</span>
+        <span>"{words.chance(estimate.chance_in(period))} chance"</span>
       </li>
       if @gaps.get(i) is some(gap) {
         <li class="gap">{gap.length().with_noun("unlikely year", "unlikely years")}</li>

@@ -25,13 +25,8 @@ pub fn ranges(periods: [Period]) -> Text {
   "AD {listed(periods.map(period => years(period)), "or")}"
 }
 
-// A period that's reported always has some chance, so it's never shown as 0%.
-pub fn chance(percent: Int) -> Text {
-  if percent == 0 { "under 1%" } else { "{percent}%" }
-}
-
-pub fn chance_before(before: Chance) -> Text {
-  match before {
+pub fn chance(odds: Chance) -> Text {
+  match odds {
     :impossible => "0%"
     :about(0) => "under 1%"
     :about(100) => "over 99%"
@@ -49,5 +44,5 @@ expect lengths(Period { first: 0, last: 1 }) == "0–1 years"
 expect [0, 1, 7].map(length => lengths(Period { first: length, last: length })).join(", ")
   == "0 years, 1 year, 7 years"
 
-expect chance(0) == "under 1%" and chance(1) == "1%"
-expect chance_before(:about(1)) == "1%" and chance_before(:about(99)) == "99%"
+expect chance(:about(0)) == "under 1%" and chance(:about(1)) == "1%"
+expect chance(:about(99)) == "99%" and chance(:about(100)) == "over 99%"

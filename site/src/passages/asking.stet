@@ -91,7 +91,7 @@ view ChanceRow(row: Row) {
   <BareLayer find={row.find}>
     <div class="summary">
       if @evidence?.chance_before(row.find.sample, @year) is some(chance) {
-        <p class="chance"><b>{words.chance_before(chance)}</b>" before AD {@year}"</p>
+        <p class="chance"><b>{words.chance(chance)}</b>" before AD {@year}"</p>
       }
       <Badge standing={row.standing}/>
     </div>

@@ -222,6 +222,24 @@ test "the narrowest fit is a span of one length" {
   expect lengths_shown(tab) == ["0 years", "100% chance"]
 }
 
+test "a span that leaves out a possible length reads over 99%, and not 100%" {
+  tab = open_tab("/")
+  tab.click("Use Giant clam")
+  for (sample, steps) in [(Sample.candlenut, 3), (Sample.charcoal, 3), (Sample.pearl, 1)] {
+    tab.press_in("Move {sample.title}", "space")
+    for _ in 0..steps { tab.press("up") }
+    tab.press("space")
+  }
+
+  expect tab.texts(css("#asking h4"))[..5]
+    == ["Candlenut", "Stray shell", "Oven charcoal", "Pearl shell", "Burnt coconut"]
+
+  // Lengths up to 109 years are possible.
+  tab.type("Stray shell’s lab result", "890")
+  choose(tab, :stray, :candlenut)
+  expect lengths_shown(tab) == ["0–2 years", "over 99% chance"]
+}
+
 // A chance's words as a number, with "under 1%" and "over 99%" between their neighbors.
 fn level(chance: Str) -> F64 {
   match chance {

@@ -58,6 +58,9 @@ view Method() {
         "The likely periods are the likeliest years that add up to a 95% chance, so about one time in twenty the truth is outside them. In a stack, a likely year is dropped if no likely years of the other layers fit with it, which can bring the chance down as far as {review.least_percent_held.to_fixed(1)}%."
       </li>
       <li>
+        "A period, or a span of lengths, reads “100% chance” only if it holds every possible year or length. Otherwise what would round to 100% reads “over 99% chance”."
+      </li>
+      <li>
         "Two layers may share a year. Each hill is scaled to fill its own row, so heights can’t be compared between rows or colors."
       </li>
       <li>

@@ -31,3 +31,9 @@ test "the note on the method says how the two questions are answered" {
   expect note.contains("“0%” only if no set has the sample earlier, and “100%” only if every set")
   expect note.contains("the higher sample’s year less the deeper one’s, within one set of dates")
 }
+
+test "the note on the method says when a period or a span has a 100% chance" {
+  note = method_note(open_tab("/"))
+  expect note.contains("“100% chance” only if it holds every possible year or length.")
+  expect note.contains("what would round to 100% reads “over 99% chance”")
+}

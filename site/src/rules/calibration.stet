@@ -1,5 +1,6 @@
 // Compares a measurement with the curve, to weigh each calendar year.
 import ./curve { Curve }
+import ./earlier { Chance }
 import ./periods { Period, Weight, Weights, max_weight }
 
 // A year is ruled out if the curve misses the measurement by more than this many standard errors.
@@ -66,6 +67,19 @@ pub fn Estimate.percent_in(self, period: Period) -> Int {
   total = periods.weight_from(@weights, 1)
   inside = periods.weight_from(@weights[period.first..period.last + 1], 1)
   (200 * inside + total) / (2 * total)
+}
+
+// The same chance as it's reported, which tells a certainty from what only rounds to 100%.
+pub fn Estimate.chance_in(self, period: Period) -> Chance {
+  claim (result == :certain) == every year: Int {
+    if periods.allows(@weights, year) { period.first <= year <= period.last }
+  }
+
+  claim result == :certain or result == :about(@percent_in(period))
+
+  has_earlier = @weights[..period.first].any(weight => weight > 0)
+  has_later = @weights[period.last + 1..].any(weight => weight > 0)
+  if has_earlier or has_later { :about(@percent_in(period)) } else { :certain }
 }
 
 // How many years the periods have between them.

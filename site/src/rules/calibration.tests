@@ -28,6 +28,19 @@ test "years that miss by more than three standard errors are ruled out" {
   expect periods.periods_of(weights) == [Period { first: 1290, last: 1350 }]
 }
 
+test "a period is certain only if no year on either side of it has any weight" {
+  (most, middle) = (max_weight, Period { first: 1, last: 2 })
+  weighings: List<Weights> = [
+    [0, most, 0, 0],
+    [0, 1, 1],
+    [1, most, 0, 0],
+    [0, most, 0, 1],
+    [1, 1, 2],
+  ]
+  expect weighings.map(weights => Estimate { weights, periods: [middle] }.chance_in(middle))
+    == [:certain, :certain, :about(100), :about(100), :about(75)]
+}
+
 test "a measurement that the curve never comes near has no periods" {
   expect reported(5000, 20).is_empty()
 }
