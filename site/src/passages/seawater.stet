@@ -2,9 +2,11 @@
 import ../parts/chart { Chart, Comparison }
 import ../parts/period_list { PeriodList }
 import ../parts/slider { Limits, Slider }
+import ../parts/tens
 import ../parts/words
 import ../rules/calibration { Measurement }
 import ../rules/midden { candlenut, meal_shell, sea_offset }
+import ../rules/rounding
 
 const offset_limits = Limits { least: 0, most: 600 }
 const doubt_limits = Limits { least: 0, most: 40 }
@@ -13,6 +15,7 @@ var offset = Measurement { age: 0, error: 0 }
 
 live corrected = meal_shell.less(@offset)
 live estimate = calibration.calibrate(@corrected)
+live written = rounding.as_written(@estimate, tens.is_on)
 
 live comparison = Comparison {
   lab_age: meal_shell.age,
@@ -55,7 +58,8 @@ pub view Passage() {
         <h3 role="status" class.agreed={@corrected.agrees_with(candlenut)}>
           {verdict(@corrected)}
         </h3>
-        <PeriodList estimate={@estimate}/>
+        <PeriodList estimate={@written}/>
+        <tens.ExactNote written={@written}/>
       </figcaption>
     </figure>
   </section>
@@ -81,6 +85,7 @@ view Controls() {
       <Choice label="No correction" choice={Measurement { age: 0, error: 0 }}/>
       <Choice label="This lagoon: {words.reading(sea_offset)}" choice={sea_offset}/>
     </div>
+    <tens.Switch/>
   </div>
 }
 

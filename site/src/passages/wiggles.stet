@@ -2,8 +2,10 @@
 import ../parts/chart { Chart }
 import ../parts/period_list { PeriodList }
 import ../parts/slider { Limits, Slider }
+import ../parts/tens
 import ../rules/calibration { Estimate, Measurement }
 import ../rules/curve { Curve }
+import ../rules/rounding
 
 // Within these limits, no possible year falls off either end of the curve.
 const age_limits = Limits { least: 310, most: 990 }
@@ -22,14 +24,17 @@ var is_straight = false
 live measurement = Measurement { age: @age, error: @error }
 live against = if @is_straight { Curve.straight } else { Curve.wiggly }
 live estimate = calibration.calibrate(@measurement, against: @against)
+live written = rounding.as_written(@estimate, tens.is_on)
 
-fn summary(estimate: Estimate) -> Text {
+fn summary(estimate: Estimate, is_rounded: Bool) -> Text {
   count = estimate.periods.size
   if count == 1 {
     return "One likely period, {estimate.year_count()} years long"
   }
 
-  "{count} separate periods, {estimate.year_count()} likely years in all"
+  // Rounding takes in some unlikely years.
+  noun = if is_rounded { "years" } else { "likely years" }
+  "{count} separate periods, {estimate.year_count()} {noun} in all"
 }
 
 pub view Passage() {
@@ -52,8 +57,9 @@ pub view Passage() {
         on.drag={@age = age_limits.clamp(value)}
       />
       <figcaption>
-        <h3 role="status">{summary(@estimate)}</h3>
-        <PeriodList estimate={@estimate}/>
+        <h3 role="status">{summary(@written, tens.is_on)}</h3>
+        <PeriodList estimate={@written}/>
+        <tens.ExactNote written={@written}/>
       </figcaption>
     </figure>
   </section>
@@ -92,5 +98,6 @@ view Controls() {
       <input type="checkbox" role="switch" checked={edit @is_straight}/>
       "Imagine a curve with no wiggles"
     </label>
+    <tens.Switch/>
   </div>
 }

@@ -1,5 +1,16 @@
 // Widens periods to multiples of ten, so that they're easier to read aloud.
+import ./calibration { Estimate }
 import ./periods { Period, are_separate, covers }
+
+// The estimate as a list gives it. Its weights are the same either way, so a period's chance is
+// that of all the years now in it.
+pub fn as_written(estimate: Estimate, is_rounded: Bool) -> Estimate {
+  claim result.weights == estimate.weights
+  claim result.periods == if is_rounded { to_tens(estimate.periods) } else { estimate.periods }
+
+  if not is_rounded { return estimate }
+  Estimate { ..estimate, periods: to_tens(estimate.periods) }
+}
 
 // Each first year goes down to a multiple of ten, and each last year goes up to one. The two years
 // beside a gap stay exact if that would close it, since periods are never merged across a gap.
