@@ -3,9 +3,9 @@ import ../rules/calibration { Estimate }
 
 pub var is_on = false
 
-pub view Switch() {
+pub view Switch(...input) {
   <label class="tens">
-    <input type="checkbox" role="switch" checked={edit @is_on}/>
+    <input type="checkbox" role="switch" checked={edit @is_on} .../>
     "Round to tens"
   </label>
 }

@@ -1,6 +1,6 @@
 // The figures are the owner's, except beside narrow gaps, where they come from a separate
 // calculation in Python.
-import test_tabs { BrowserTab, css, open_blank_tab, open_tab }
+import test_tabs { BrowserTab, css, open_blank_tab, open_tab, wait }
 
 with test_tabs
 
@@ -157,4 +157,19 @@ test "it works by the keyboard and by a finger" {
   expect are_on(tab) == (true, true)
   tab.tap(css("#{passage} .tens"))
   expect are_on(tab) == (false, false)
+}
+
+test "the second switch stays under the finger, though the first list changes its height" {
+  set_time_limit(120s)
+  tab = open_tab("/")
+  (width, height) = each((390, 800), (820, 1400), (1000, 1400))
+  tab.resize(width, height)
+  tab.type("Lab result", "600")
+  tab.hover(switch_in("seawater"))
+  before = tab.bounding_box(switch_in("seawater")).y
+  for _ in 0..2 {
+    tab.click(switch_in("seawater"))
+    wait(50ms)
+    expect tab.bounding_box(switch_in("seawater")).y.is_near(before, 1.0)
+  }
 }

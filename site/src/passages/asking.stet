@@ -1,9 +1,9 @@
 // The fifth passage, in which the reader puts two questions to the crab's trench.
 import icons { Icon }
-import page
 import ../parts/drag_field { DragField }
 import ../parts/layer { BareLayer, Trench }
 import ../parts/period_list { PeriodList }
+import ../parts/scrolling
 import ../parts/shapes { Axis }
 import ../parts/slider { Limits, Slider }
 import ../parts/timeline
@@ -24,16 +24,6 @@ var other = Sample.charcoal
 live evidence = questions.evidence_of(stray.shown_finds, stray.set_aside)
 live interval = @evidence?.interval(@one, @other)
 
-// A scene changes the height of the passage above, which would move this one from under the finger.
-action stay_in_place() {
-  restart if running
-
-  before = page.rect("#asking") else return
-  _ = await Window.next_frame()
-  (some(after), some(whole)) = (page.rect("#asking"), page.rect("html")) else return
-  Window.scroll("html", 0, (after.y - before.y - whole.y).round().to_int_clamped())
-}
-
 pub view Passage() {
   <section id="asking" class="passage">
     <div class="story">
@@ -47,7 +37,7 @@ pub view Passage() {
       <p class="prompt">"Drag the line across the trench. Then choose two samples."</p>
     </div>
     <div class="controls">
-      <stray.Scenes on.show={stay_in_place()}/>
+      <stray.Scenes on.show={scrolling.stay_in_place("#asking")}/>
       <Slider
         label="Before the year"
         shown="AD {@year}"

@@ -1,6 +1,7 @@
 // The second passage, in which the reader takes the sea's old carbon off a shell's age.
 import ../parts/chart { Chart, Comparison }
 import ../parts/period_list { PeriodList }
+import ../parts/scrolling
 import ../parts/slider { Limits, Slider }
 import ../parts/tens
 import ../parts/words
@@ -85,7 +86,7 @@ view Controls() {
       <Choice label="No correction" choice={Measurement { age: 0, error: 0 }}/>
       <Choice label="This lagoon: {words.reading(sea_offset)}" choice={sea_offset}/>
     </div>
-    <tens.Switch/>
+    <tens.Switch on.change={scrolling.stay_in_place("#seawater")}/>
   </div>
 }
 
