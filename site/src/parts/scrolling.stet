@@ -1,7 +1,7 @@
 import page
 
-// Keeps a passage where it is on the screen. It's for a control that changes the height of a passage
-// above its own, and would otherwise move from under the finger.
+// Keeps a passage where it is on the screen. It's for a control that changes the height of a
+// passage above its own, and would otherwise move from under the finger.
 pub action stay_in_place(passage: Text) {
   restart if running
 

@@ -26,6 +26,9 @@ pub fn ranges(periods: [Period]) -> Text {
 }
 
 pub fn chance(odds: Chance) -> Text {
+  claim (result == "100%") == (odds == :certain)
+  claim (result == "0%") == (odds == :impossible)
+
   match odds {
     :impossible => "0%"
     :about(0) => "under 1%"

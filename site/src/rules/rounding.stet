@@ -17,21 +17,9 @@ pub fn as_written(estimate: Estimate, is_rounded: Bool) -> Estimate {
 pub fn to_tens(exact: [Period]) -> List<Period> {
   claim result.size == exact.size
   claim every at, period in exact {
-    result[at].first
-      == if at > 0 and not has_room(exact[at - 1], period) {
-        period.first
-      } else {
-        ten_below(period.first)
-      }
-  }
-
-  claim every at, period in exact {
-    result[at].last
-      == if at + 1 < exact.size and not has_room(period, exact[at + 1]) {
-        period.last
-      } else {
-        ten_above(period.last)
-      }
+    spec first = if is_crowded(exact, at) { period.first } else { ten_below(period.first) }
+    spec last = if is_crowded(exact, at + 1) { period.last } else { ten_above(period.last) }
+    result[at].first == first and result[at].last == last
   }
 
   // No year is left out, and no two periods run together.
@@ -41,21 +29,21 @@ pub fn to_tens(exact: [Period]) -> List<Period> {
 
   claim if are_separate(exact) { are_separate(result) }
 
-  var rounded =
-    exact.map(period => Period { first: ten_below(period.first), last: ten_above(period.last) })
-
-  for at in 1..exact.size {
-    if has_room(exact[at - 1], exact[at]) { continue }
-    rounded[at - 1].last = exact[at - 1].last
-    rounded[at].first = exact[at].first
-  }
-
-  rounded
+  List.filled_by(exact.size, at => {
+    (first, last) = (exact[at].first, exact[at].last)
+    Period {
+      first: if is_crowded(exact, at) { first } else { ten_below(first) },
+      last: if is_crowded(exact, at + 1) { last } else { ten_above(last) },
+    }
+  })
 }
 
-// Whether some year would still lie between the two periods, if both were rounded.
-fn has_room(earlier: Period, later: Period) -> Bool {
-  ten_above(earlier.last) + 1 < ten_below(later.first)
+// Whether rounding would leave no year between this period and the one before it.
+fn is_crowded(exact: [Period], at: Int) -> Bool {
+  claim result
+    == (0 < at < exact.size and ten_below(exact[at].first) - ten_above(exact[at - 1].last) - 1 < 1)
+
+  0 < at < exact.size and ten_below(exact[at].first) <= ten_above(exact[at - 1].last)
 }
 
 fn ten_below(year: Int) -> Int {
