@@ -58,7 +58,10 @@ view Method() {
         "The likely periods are the likeliest years that add up to a 95% chance, so about one time in twenty the truth is outside them. In a stack, a likely year is dropped if no likely years of the other layers fit with it, which can bring the chance down as far as {review.least_percent_held.to_fixed(1)}%."
       </li>
       <li>
-        "A period, or a span of lengths, reads “100% chance” only if it holds every possible year or length. Otherwise what would round to 100% reads “over 99% chance”."
+        "“Round to tens” changes the lists under the first two charts. A period’s first year goes down to a multiple of ten and its last goes up to one, so no likely year is left out. Its chance is then that of all the years in it, and gaps and totals count the years as written. If rounding would close a gap, the two years beside it stay exact, since periods are never merged."
+      </li>
+      <li>
+        "A period, or a span of lengths, reads “100% chance” only if it holds every possible year or length. Otherwise what would round to 100% reads “over 99% chance”, whether or not its years are rounded."
       </li>
       <li>
         "Two layers may share a year. Each hill is scaled to fill its own row, so heights can’t be compared between rows or colors."

@@ -37,3 +37,9 @@ test "the note on the method says when a period or a span has a 100% chance" {
   expect note.contains("“100% chance” only if it holds every possible year or length.")
   expect note.contains("what would round to 100% reads “over 99% chance”")
 }
+
+test "the note on the method says how years are rounded to tens, and when they aren't" {
+  note = method_note(open_tab("/"))
+  expect note.contains("first year goes down to a multiple of ten and its last goes up to one")
+  expect note.contains("If rounding would close a gap, the two years beside it stay exact")
+}
