@@ -26,6 +26,7 @@ async function faintRings(tab, look, width) {
 
   assert.equal(reached.filter(name => name.startsWith("Move ")).length, 6);
   assert.ok(reached.includes("Lab result") && reached.includes("Clear"));
+  assert.equal(reached.filter(name => name === "Round to tens").length, 2);
   assert.ok(reached.includes("Before the year"));
   assert.ok(reached.some(name => name.startsWith("One sample")));
   return faint;
