@@ -8,6 +8,8 @@ A page that shows why radiocarbon dates are ranges, through one meal in a Polyne
 4. **The crab.** Drag a stray shell down the trench to strain the sequence, or break it.
 5. **The questions.** Ask the crab's trench whether a meal was before some year, and how long lay between two.
 
+The first two can round their years to tens, for reading aloud.
+
 Everything works by mouse, finger or keyboard, whose focus ring has a contrast of at least 3 to 1 in the light look and the dark. Nothing is saved or sent.
 
 It's written in Stet, whose pages are experimental. It has only been tried in Chromium.
@@ -82,6 +84,13 @@ The proofs take each sample's own weights as given, so "possible" means that a y
 - Its periods have every likely year and no other. They're whole years, in order, with at least a year between any two, and the gaps that are listed are the years between them.
 - The likely years hold at least 95% of the weight, and a year is only likely if the likelier ones hold less than that.
 - A period's percentage is within half a point of its share of the weight.
+- A period, or a span of lengths, is certain exactly when it has every possible year or length. A certainty is written "100%", and no other chance is.
+
+**Rounding to tens**
+
+- Each period stays one period, and keeps all of its years. So no likely year is left out, and there's still at least a year between any two periods.
+- Each first year goes to the nearest multiple of ten at or below it, and each last year to the nearest at or above it. The only exceptions are the two years beside a gap that this would close, which stay exact.
+- The weights don't change, and with rounding off, neither do the periods.
 
 **A stack,** in the third passage, the fourth and the ending
 
@@ -101,7 +110,7 @@ The proofs take each sample's own weights as given, so "possible" means that a y
 **The two questions**
 
 - There are answers exactly when the samples in use fit their order. Then every sample in use has a chance, and any two different ones have at least one likely length. No other sample or pair has an answer.
-- A chance is "impossible" exactly when no set of dates in order has the sample earlier than the year, and "certain" exactly when every set has. That those are written "0%" and "100%", and nothing else is, is only tested.
+- A chance is "impossible" exactly when no set of dates in order has the sample earlier than the year, and "certain" exactly when every set has. Those are written "0%" and "100%", and no other chance is.
 - A deeper sample never has a lower chance than a higher one, and a later year never has a lower chance than an earlier one. That holds after rounding.
 - A length has some weight exactly when some set of dates in order gives it. So every reported length is really given by one, and none is negative.
 - The spans have every likely length and no other, shortest first, with at least a year between any two. "Likely" is the same rule as for one sample's years.
@@ -121,6 +130,7 @@ The proofs stop at these values, and say nothing of what a view does with them. 
 - **The size of each chance, and the weight of each length,** and so which lengths are the likely ones. They're compared with the model that lists every history, and with the owner's figures. In every trench, the chances at every 25th year are checked against the samples' hills, each pair's average length against the two average years, and that no length runs off the axis. `stet test` tries 300 of those trenches.
 - **How much a combined range holds.** slow/every_trench.stet tries all 540,000 trenches that a reader can make, and finds at least the 92.7% that the page promises in each. It takes a few minutes, so `stet test` tries 3,000 of them.
 - **That every conflict has a way out.** It does in all of those trenches, since the five samples other than the stray shell fit in any order. If new data made one that hadn't, the verdict would end "Setting aside just one sample wouldn’t end the conflict."
+- **The switch "Round to tens":** that it's one setting, and changes only the two lists and the first heading. At every setting of both passages, the rounded periods and their chances are compared with a plain calculation, which also shows that none runs off the curve.
 - **That the first prompt is true.** The likely years are those where the curve is closest to the band's middle, at every setting.
 - **Strain and the "pushed" years.** A mean year is proved to be within half a year of the exact one. That the right two are compared is only tested, against how far the chance has moved in each trench.
 - **All that the page draws and says,** including the names and years in a conflict's verdict, the warning about strain, and that moving, ticking and sliding change the trench and its answers as they should. Page tests read back the ranges and the drawings, and cover dragging, touch, the keys, interrupted gestures and narrow screens. The trench's rows keep their heights while a sample is held, or it would jump between places.
