@@ -77,12 +77,12 @@ In the questions:
 
 ## What's proved
 
-The proofs take each sample's own weights as given, so "possible" means that a year has some weight. They hold whatever the floating point gives.
+Each year or length has a **weight**, which says how likely it is. A year is possible for a sample if the sample's own measurement gives it any weight. The size of the weights is only tested, and so is what the page draws and says. The rules below are proved whatever their size.
 
 **One sample**
 
 - Its periods have every likely year and no other. They're whole years, in order, with at least a year between any two, and the gaps that are listed are the years between them.
-- The likely years hold at least 95% of the weight, and a year is only likely if the likelier ones hold less than that.
+- The likely years hold at least 95% of the weight. A year is likely exactly when the likelier ones hold less than that.
 - A period's percentage is within half a point of its share of the weight.
 - A period, or a span of lengths, is certain exactly when it has every possible year or length. A certainty is written "100%", and no other chance is.
 
@@ -95,17 +95,17 @@ The proofs take each sample's own weights as given, so "possible" means that a y
 **A stack,** in the third passage, the fourth and the ending
 
 - It gets a combined estimate exactly when some choice of possible years keeps its order.
-- Every sample then has a period. Its periods are separate and have only likely years, and each of those years is in some full set of possible dates that keeps the order.
-- A year is reported exactly when it's in a set of dates that keeps the order and is likely in every layer. There always is such a set, even after the weights are rounded, so dropping years never empties a layer.
+- Every sample then has at least one period, with at least a year between any two.
+- A year is reported exactly when it's likely, and the other layers have likely years that fit the order with it. No reported year is one that the sample's measurement or the order rules out.
 - A deeper sample's reported years neither start nor end later than those of any sample above it.
 
 **The crab's trench**
 
-- Each sample has a row, in the trench's order. If the samples in use fit that order, each has its own estimate, worked out as if the others weren't there. A sample that's set aside has none.
+- Each sample has a row, in the trench's order. If the samples in use fit that order, they're dated together as a stack, and each row has its own sample's estimate. A sample that's set aside has no estimate, and no effect on the others' dates.
 - If they don't fit, no row has an estimate. A row is marked as in conflict exactly when its sample belongs to some clashing group.
 - A sample is a way out exactly when there's a conflict, and the other samples in use would fit without it.
-- Every conflict has a reason, whose samples really can't be put in order. They could be without any one of them, and they're all marked. Those last two need each sample to be listed once.
-- Working out the rows always ends and never panics, for up to 19 samples with lab ages from 0 to 50,000. Those limits are checked as the page runs. It has six samples.
+- Every conflict has a reason, whose samples really can't be put in order. If no sample is listed twice, as on this page, they're a clashing group and are all marked.
+- Working out the rows always finishes and never crashes, for up to 19 samples with lab ages from 0 to 50,000. The page has six, and checks those limits as it runs.
 
 **The two questions**
 
@@ -114,14 +114,14 @@ The proofs take each sample's own weights as given, so "possible" means that a y
 - A deeper sample never has a lower chance than a higher one, and a later year never has a lower chance than an earlier one. That holds after rounding.
 - A length has some weight exactly when some set of dates in order gives it. So every reported length is really given by one, and none is negative.
 - The spans have every likely length and no other, shortest first, with at least a year between any two. "Likely" is the same rule as for one sample's years.
-- Working out an answer never panics, within the same limits as the rows.
+- Working out an answer never crashes, within the same limits as the rows.
 
 **The guessing game**
 
 - A guess is counted as fitting, and kept, exactly when it makes no deeper sample younger. Otherwise one of its layers is marked as too young.
-- Each year holds as many of the raffle's tickets as it has weight, so no ticket gives a year that's ruled out.
+- Given a fair random number, each year is guessed in proportion to its weight, so a year that's ruled out is never guessed.
 
-The proofs stop at these values, and say nothing of what a view does with them. Apart from the dating of a stack, its rows and the answers, they're about calls that return.
+These rules hold for every result that's worked out. That the work finishes, or never crashes, is proved only where a rule says so.
 
 ## What's only tested
 
@@ -132,7 +132,7 @@ The proofs stop at these values, and say nothing of what a view does with them. 
 - **That every conflict has a way out.** It does in all of those trenches, since the five samples other than the stray shell fit in any order. If new data made one that hadn't, the verdict would end "Setting aside just one sample wouldn’t end the conflict."
 - **The switch "Round to tens":** that it's one setting, and changes only the two lists and the first heading. At every setting of both passages, the rounded periods and their chances are compared with a plain calculation, which also shows that none runs off the curve.
 - **That the first prompt is true.** The likely years are those where the curve is closest to the band's middle, at every setting.
-- **Strain and the "pushed" years.** A mean year is proved to be within half a year of the exact one. That the right two are compared is only tested, against how far the chance has moved in each trench.
+- **Strain and the "pushed" years.** Each mean year is proved to be within half a year of the exact one, so a push, which compares two, can be up to a year out. That the right two are compared is only tested, against how far the chance has moved in each trench.
 - **All that the page draws and says,** including the names and years in a conflict's verdict, the warning about strain, and that moving, ticking and sliding change the trench and its answers as they should. Page tests read back the ranges and the drawings, and cover dragging, touch, the keys, interrupted gestures and narrow screens. The trench's rows keep their heights while a sample is held, or it would jump between places.
 - **The focus rings.** test/focus_rings.mjs measures each control's ring from pictures, in both looks and at two widths. At the end of a slider's track, Stet's look cuts off one side of the ring, which isn't counted.
 
