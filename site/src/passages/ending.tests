@@ -3,6 +3,46 @@ import ../rules/midden { Find, Sample }
 
 with test_tabs
 
+const answer = "In the undisturbed trench, very likely in AD 1326–1353"
+const no_answer = "No dates fit the order that the crab left, so that trench gives no answer."
+
+fn press_scene(tab: BrowserTab, title: Str) { tab.click(css("#stray button", text: title)) }
+
+// All that's said from under the heading down to the answer.
+fn conclusion(tab: BrowserTab) -> List<Text> {
+  tab.texts(css("#ending > h2 ~ :is(.answer, :has(~ .answer))"))
+}
+
+test "the answer says whose it is, and a conflict is owned up to above it" {
+  tab = open_tab("/")
+  expect conclusion(tab) == [answer]
+  press_scene(tab, "Down a burrow")
+  expect conclusion(tab) == [answer]
+  press_scene(tab, "A later shell")
+  expect conclusion(tab) == [no_answer, answer]
+  tab.click("Use Stray shell")
+  expect conclusion(tab) == [answer]
+}
+
+test "the sentence about the crab comes at 867, where strain turns into a conflict" {
+  tab = open_tab("/")
+  press_scene(tab, "Down a burrow")
+  tab.type("Stray shell’s lab result", "868")
+  expect conclusion(tab) == [answer]
+  tab.type("Stray shell’s lab result", "867")
+  expect conclusion(tab) == [no_answer, answer]
+}
+
+test "the sentence about the crab follows a held sample" {
+  tab = open_tab("/")
+  tab.type("Stray shell’s lab result", "840")
+  tab.press_in("Move Stray shell", "space")
+  tab.press("down")
+  expect conclusion(tab) == [no_answer, answer]
+  tab.press("escape")
+  expect conclusion(tab) == [answer]
+}
+
 fn method_note(tab: BrowserTab) -> Text {
   tab.click("How the page works out its dates")
   tab.texts(css(".method li")).join(" ")
