@@ -349,6 +349,18 @@ fn expect_shown(tab: BrowserTab, row: Row) {
   }
 }
 
+// From the crab's passage to the page's end, a conflict leaves no period to be taken for its
+// answer.
+fn expect_no_answer_in_conflict(tab: BrowserTab, is_conflict: Bool) {
+  said = tab.texts(css(":is(#stray, #stray ~ *) :is(h2, h3, h4, p, .period)"))
+  unexplained = said.filter(text => {
+    text.contains("–") and not text.starts_with("On its own: ") and not text.contains("undisturbed")
+  })
+
+  if is_conflict { expect unexplained == [] }
+  expect tab.has_text(css("#ending"), "that trench gives no answer") == is_conflict
+}
+
 // The claims stop at the rows, so this is what ties them to the screen.
 test "after any moves, ticks and slides, the page shows the rows of the trench that it's left with" {
   set_time_limit(120s)
@@ -385,6 +397,7 @@ test "after any moves, ticks and slides, the page shows the rows of the trench t
     expect order_shown(tab) == trench.map(find => Text(find.sample.title))
     for row in rows { expect_shown(tab, row) }
     expect heading(tab).starts_with("Conflict") == rows.any(row => row.standing == :clashing)
+    expect_no_answer_in_conflict(tab, not midden.fits(review.in_use(trench, unticked)))
     _ = headings.add(heading(tab))
   }
 
