@@ -34,6 +34,7 @@ How should "Round to tens" read where two periods would run into each other? A l
 - Whatever the year, a deeper sample never shows a lower chance of being before it than a higher sample does. Moving the year later never lowers a chance.
 - Every reported length is a whole number of years, never negative, that some set of dates in order really gives. Likely lengths are never merged across an unlikely gap.
 - In a conflict, neither question gets a number or a hill.
+- No combined date is ever shown as the answer of a trench that's in conflict.
 - Rounding to tens never leaves out a likely year. With it off, no year is rounded.
 - No period or span reads "100% chance" unless it's certain.
 
@@ -63,6 +64,7 @@ In a conflict:
 - Its last sentence gives the **ways out**, from the top down. They're all the samples in use whose setting aside, with no other change, would end the conflict.
 - The marks and the verdict follow a held sample and the slider, as the dates do.
 - The page never sets a sample aside by itself.
+- The ending's answer is always the undisturbed trench's, and always says so. Exactly while the crab's trench is in conflict, even with a sample held, a sentence above the answer says that that trench gives none.
 
 In the questions:
 
@@ -133,7 +135,7 @@ These rules hold for every result that's worked out. That the work finishes, or 
 - **The switch "Round to tens":** that it's one setting, and changes only the two lists and the first heading. At every setting of both passages, the rounded periods and their chances are compared with a plain calculation, which also shows that none runs off the curve.
 - **That the first prompt is true.** The likely years are those where the curve is closest to the band's middle, at every setting.
 - **Strain and the "pushed" years.** Each mean year is proved to be within half a year of the exact one, so a push, which compares two, can be up to a year out. That the right two are compared is only tested, against how far the chance has moved in each trench.
-- **All that the page draws and says,** including the names and years in a conflict's verdict, the warning about strain, and that moving, ticking and sliding change the trench and its answers as they should. Page tests read back the ranges and the drawings, and cover dragging, touch, the keys, interrupted gestures and narrow screens. The trench's rows keep their heights while a sample is held, or it would jump between places.
+- **All that the page draws and says,** including the names and years in a conflict's verdict, the warning about strain, the ending's sentence about a conflict, and that moving, ticking and sliding change the trench and its answers as they should. Page tests read back the ranges and the drawings, and cover dragging, touch, the keys, interrupted gestures and narrow screens. The trench's rows keep their heights while a sample is held, or it would jump between places.
 - **The focus rings.** test/focus_rings.mjs measures each control's ring from pictures, in both looks and at two widths. At the end of a slider's track, Stet's look cuts off one side of the ring, which isn't counted.
 
 That the undisturbed trench has no conflict is tested, and checked as the page runs.

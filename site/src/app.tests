@@ -5,7 +5,7 @@ with test_tabs
 test "the ending gives the candlenut's years in the undisturbed trench, whatever the crab did" {
   tab = open_tab("/")
   tab.click(css("#stray button", text: "A later shell"))
-  expect tab.texts(css(".answer")) == ["Very likely in AD 1326–1353"]
+  expect tab.texts(css(".answer")) == ["In the undisturbed trench, very likely in AD 1326–1353"]
   expect tab.has_text(css(".reason"), "alone said AD 1277–1298, 1328–1352 or 1384–1405.")
   expect tab.has_text(css(".reason"), "down to 28 years")
 }

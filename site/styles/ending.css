@@ -1,6 +1,7 @@
 .ending { padding: 4rem max(1rem, 50% - 30rem); background: #0d4149; color: #f3eedf; text-align: center }
 .ending h2 { margin: 0; font-size: 1.75rem }
 .ending h3 { margin: 3.25rem 0 1.25rem; font-size: 1.3rem }
+.no-answer { max-width: 40rem; margin: 1rem auto; font-size: 1.15rem; font-weight: 600; color: var(--alarm) }
 .answer { margin: .6rem 0; font: clamp(1.9rem, 5vw, 3.2rem)/1.15 var(--font-heading) }
 .answer strong { color: #ffc596; white-space: nowrap }
 .reason { max-width: 40rem; margin: auto; font-size: 1.05rem; line-height: 1.6 }

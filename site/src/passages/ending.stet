@@ -4,6 +4,7 @@ import ../parts/words
 import ../rules/curve
 import ../rules/midden
 import ../rules/review
+import ./stray
 
 pub view Passage() {
   live finds = midden.trench()
@@ -13,7 +14,15 @@ pub view Passage() {
 
   <section id="ending" class="ending dark">
     <h2>"So when was that meal?"</h2>
-    <p class="answer">"Very likely in " <strong>{words.ranges(@in_order.periods)}</strong></p>
+    if stray.is_in_conflict {
+      <p class="no-answer">
+        "No dates fit the order that the crab left, so that trench gives no answer."
+      </p>
+    }
+    <p class="answer">
+      "In the undisturbed trench, very likely in "
+      <strong>{words.ranges(@in_order.periods)}</strong>
+    </p>
     <p class="reason">
       "The candlenut alone said {words.ranges(@alone.periods)}. If the layers lay undisturbed, they bring that down to {@in_order.year_count()} years, about one generation. The range is as much as the evidence can honestly say."
     </p>
@@ -49,7 +58,7 @@ view Method() {
     <summary>"How the page works out its dates"</summary>
     <ul>
       <li>
-        "A year is possible if the curve there is within three times the uncertainty of the result, counting ± {curve.error} for the curve itself. A conflict means that no possible years fit the order."
+        "A year is possible if the curve there is within three times the uncertainty of the result, counting ± {curve.error} for the curve itself. A conflict means that no possible years fit the order, and that trench then gives no answer. The date at the end of this page is always the undisturbed trench’s, whatever the crab did."
       </li>
       <li>
         "A clashing group is some of the samples in use that can’t be put in their trench order, but could be without any one of them. Every sample that belongs to such a group is marked “In conflict”, and no other is. The words under the trench explain one group, and then name each sample that would end the conflict if it alone were set aside."

@@ -83,3 +83,7 @@ test "the note on the method says how years are rounded to tens, and when they a
   expect note.contains("first year goes down to a multiple of ten and its last goes up to one")
   expect note.contains("If rounding would close a gap, the two years beside it stay exact")
 }
+
+test "the note on the method says whose date the ending gives" {
+  expect method_note(open_tab("/")).contains("is always the undisturbed trench’s")
+}

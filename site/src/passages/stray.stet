@@ -34,6 +34,7 @@ live board = sortable.board(
 // The dates follow a sample while it's held, so they always suit the order that's on the screen.
 pub live shown_finds = after_move(@finds, @board.planned)
 pub live shown_rows = review.review(@shown_finds, @set_aside)
+pub live is_in_conflict = @shown_rows.any(row => row.is_in_reason)
 
 live stray_age =
   @finds.first_where(find => find.sample == :stray)?.lab_age else panic("no stray shell")
