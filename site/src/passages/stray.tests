@@ -8,6 +8,14 @@ fn ranges(tab: BrowserTab) -> List<Text> { tab.texts(css("#stray .ranges")) }
 
 fn order_shown(tab: BrowserTab) -> List<Text> { tab.texts(css("#stray h4")) }
 
+// From the top down.
+fn pushes(tab: BrowserTab) -> List<Text> {
+  List.filled_by(
+    6,
+    depth => tab.texts(css("#stray .layers > :nth-child({depth + 1}) .shift")).join(""),
+  )
+}
+
 // The next passage has the same buttons.
 fn scene_button(title: Str) -> Text { css("#stray button", text: title) }
 
@@ -33,7 +41,14 @@ test "down a burrow, it strains the sequence and pushes the other dates later" {
   ]
   expect tab.has_text(css(".verdict"), "the pearl shell, the giant clam and the stray shell into")
   expect tab.texts(css("#stray .badge")) == ["Strained", "Strained", "Strained"]
-  expect tab.texts(css("#stray .layer-charcoal .shift")) == ["Pushed 105 years later"]
+  expect pushes(tab) == [
+    "",
+    "Pushed 28 years later",
+    "Pushed 55 years later",
+    "Pushed 81 years later",
+    "Pushed 104 years later",
+    "",
+  ]
 }
 
 test "halfway down, it pushes the layers under it earlier" {
@@ -41,7 +56,25 @@ test "halfway down, it pushes the layers under it earlier" {
   tab.press_in("Move Stray shell", "space")
   for key in ["down", "down", "space"] { tab.press(key) }
   expect ranges(tab)[3] == "AD 1286–1304 or 1324–1327"
-  expect tab.texts(css("#stray .shift")) == ["Pushed 43 years earlier", "Pushed 20 years earlier"]
+  expect tab.texts(css("#stray .shift")) == ["Pushed 43 years earlier", "Pushed 19 years earlier"]
+}
+
+test "a sample is pushed only once it has moved ten whole years, and then to the nearest year" {
+  tab = open_tab("/")
+  move_by_keys(tab, :stray, 1)
+  expect ranges(tab)[0] == "AD 1406–1418"
+  expect tab.texts(css("#stray .layer-coconut .badge")) == ["Strained"]
+
+  // The coconut's mean year moves by 9.1, 9.9, 10.4 and 10.8.
+  for (lab_age, said) in [
+    (910, ""),
+    (904, ""),
+    (898, "Pushed 10 years later"),
+    (895, "Pushed 11 years later"),
+  ] {
+    tab.type("Stray shell’s lab result", "{lab_age}")
+    expect pushes(tab)[0] == said
+  }
 }
 
 test "a sample whose two periods stay put, and about as likely as before, isn't said to be pushed" {
