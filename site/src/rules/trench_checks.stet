@@ -102,8 +102,14 @@ fn fault_in_shifts(rows: [Row]) -> Text? {
     name = row.find.sample.title
     after = row.combined else return "{name} has no estimate"
     moved = years_moved(before[depth].weights, after.weights)
-    if (F64(row.shift) - moved).abs() > 1.0 {
-      return "{name} is pushed {row.shift} years, but its chance has moved {moved.to_fixed(1)}"
+    is_right = if row.shift.abs() >= 10 {
+      moved.abs() >= 10.0 and (F64(row.shift) - moved).abs() <= 0.5
+    } else {
+      moved.abs() < 10.0
+    }
+
+    if not is_right {
+      return "{name} is pushed {row.shift} years, but its chance has moved {moved.to_fixed(2)}"
     }
   }
 
