@@ -35,6 +35,7 @@ How should "Round to tens" read where two periods would run into each other? A l
 - Every reported length is a whole number of years, never negative, that some set of dates in order really gives. Likely lengths are never merged across an unlikely gap.
 - In a conflict, neither question gets a number or a hill.
 - No combined date is ever shown as the answer of a trench that's in conflict.
+- "Pushed" appears only for a move of at least ten years, and its figure is within half a year of that move.
 - Rounding to tens never leaves out a likely year. With it off, no year is rounded.
 - No period or span reads "100% chance" unless it's certain.
 
@@ -45,7 +46,7 @@ The brief leaves some words open, so the page decides them, and a note at its en
 - Two layers may share a year, so their ranges may overlap.
 - In a stack, a likely year is dropped if no likely years of the other layers fit with it. So a combined range can hold as little as 92.7%.
 - A sample is **strained** if its agreement with its own measurement is under 60%.
-- A sample is **pushed** if the stray shell moves its mean year by ten years or more.
+- A sample is **pushed** exactly when the stray shell moves its unrounded mean year by ten years or more. The figure is the size of that move to the nearest year, with a half going up.
 - Periods and gaps are drawn to scale, however short.
 - A period, or a span of lengths, reads "100% chance" only if it holds every possible year or length. Otherwise what would round to 100% reads "over 99% chance", whether or not years are rounded to tens.
 
@@ -107,6 +108,7 @@ Each year or length has a **weight**, which says how likely it is. A year is pos
 - If they don't fit, no row has an estimate. A row is marked as in conflict exactly when its sample belongs to some clashing group.
 - A sample is a way out exactly when there's a conflict, and the other samples in use would fit without it.
 - Every conflict has a reason, whose samples really can't be put in order. If no sample is listed twice, as on this page, they're a clashing group and are all marked.
+- Of two estimates that are compared, there's a push exactly when their unrounded mean years are at least ten years apart. Its figure goes the way of the move, and is its size to the nearest year, with a half going up. Choosing the two estimates is only tested.
 - Working out the rows always finishes and never crashes, for up to 19 samples with lab ages from 0 to 50,000. The page has six, and checks those limits as it runs.
 
 **The two questions**
@@ -134,7 +136,7 @@ These rules hold for every result that's worked out. That the work finishes, or 
 - **That every conflict has a way out.** It does in all of those trenches, since the five samples other than the stray shell fit in any order. If new data made one that hadn't, the verdict would end "Setting aside just one sample wouldn’t end the conflict."
 - **The switch "Round to tens":** that it's one setting, and changes only the two lists and the first heading. At every setting of both passages, the rounded periods and their chances are compared with a plain calculation, which also shows that none runs off the curve.
 - **That the first prompt is true.** The likely years are those where the curve is closest to the band's middle, at every setting.
-- **Strain and the "pushed" years.** Each mean year is proved to be within half a year of the exact one, so a push, which compares two, can be up to a year out. That the right two are compared is only tested, against how far the chance has moved in each trench.
+- **Strain, and that a push compares the right two estimates:** the sample's with the stray shell and without it. In each trench, every push, and every lack of one, is checked against how far the sample's chance has moved.
 - **All that the page draws and says,** including the names and years in a conflict's verdict, the warning about strain, the ending's sentence about a conflict, and that moving, ticking and sliding change the trench and its answers as they should. Page tests read back the ranges and the drawings, and cover dragging, touch, the keys, interrupted gestures and narrow screens. The trench's rows keep their heights while a sample is held, or it would jump between places.
 - **The focus rings.** test/focus_rings.mjs measures each control's ring from pictures, in both looks and at two widths. At the end of a slider's track, Stet's look cuts off one side of the ring, which isn't counted.
 

@@ -76,7 +76,7 @@ view Method() {
         "Two layers may share a year. Each hill is scaled to fill its own row, so heights can’t be compared between rows or colors."
       </li>
       <li>
-        "A sample is strained if the years left to it suit its result less than 60% as well as its own years do. “Pushed” compares the average of its years with and without the stray shell."
+        "A sample is strained if the years left to it suit its result less than 60% as well as its own years do. It is “pushed” if the stray shell moves the average of its years by ten years or more, before any rounding. The figure is the size of that move to the nearest year, with a half going up."
       </li>
       <li>
         "Both questions are answered from all the sets of possible dates that keep the order of the samples in use. A set counts for more the better its years suit the results, and unlikely years count too. In a conflict there are no such sets, so there are no answers. Under strain there are, but they deserve less trust."

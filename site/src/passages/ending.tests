@@ -87,3 +87,9 @@ test "the note on the method says how years are rounded to tens, and when they a
 test "the note on the method says whose date the ending gives" {
   expect method_note(open_tab("/")).contains("is always the undisturbed trench’s")
 }
+
+test "the note on the method says when a sample is pushed, and by how much" {
+  note = method_note(open_tab("/"))
+  expect note.contains("moves the average of its years by ten years or more, before any rounding.")
+  expect note.contains("the size of that move to the nearest year, with a half going up.")
+}

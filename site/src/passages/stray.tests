@@ -366,7 +366,12 @@ fn expect_shown(tab: BrowserTab, row: Row) {
   expect hills.words().list().filter(step => step.ends_with(",0")).join(" ")
     == shown.map(period => "M{period.first},0 L{period.last + 1},0").join(" ")
 
-  expect tab.count(css("{within} .shift")) == if row.shift.abs() >= 10 { 1 } else { 0 }
+  expect tab.texts(css("{within} .shift")).join("") == match row.push {
+    some(years) if years > 0 => "Pushed {years} years later"
+    some(years) => "Pushed {years.abs()} years earlier"
+    none => ""
+  }
+
   expect tab.texts(css("{within} .badge")).join("") == match row.standing {
     :set_aside => "Set aside"
     :strained => "Strained"

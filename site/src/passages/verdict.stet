@@ -4,16 +4,13 @@ import ../rules/midden { Find }
 import ../rules/periods { Period }
 import ../rules/review { Row }
 
-// A smaller shift than this isn't worth a mention.
-const least_shift = 10
-
 pub view Standing(row: Row) {
-  if row.shift.abs() >= least_shift {
+  if row.push is some(years) {
     <span class="shift">
-      if row.shift > 0 {
-        "Pushed {row.shift} years later"
+      if years > 0 {
+        "Pushed {years} years later"
       } else {
-        "Pushed {-row.shift} years earlier"
+        "Pushed {-years} years earlier"
       }
     </span>
   }

@@ -84,30 +84,3 @@ pub fn Estimate.chance_in(self, period: Period) -> Chance {
 
 // How many years the periods have between them.
 pub fn Estimate.year_count(self) -> Int { @periods.sum(period => period.length()) }
-
-// The average of the years, each counted by its weight, to the nearest year. It may be in a gap, so
-// it's only for comparing estimates.
-pub fn Estimate.mean_year(self) -> Int {
-  require @weights.size <= curve.last_year + 1 and @weights.sum() > 0
-
-  claim never panics
-  claim 0 <= result <= curve.last_year
-  claim (result * @weights.sum() - weighted_years(@weights, @weights.size)).abs() * 2
-    <= @weights.sum()
-
-  var total = 0, weighted = 0
-  for year, weight in @weights {
-    invariant total == @weights[..year].sum() and 0 <= total <= year * max_weight
-    invariant weighted == weighted_years(@weights, year)
-      and 0 <= weighted <= curve.last_year * total
-
-    total += weight
-    weighted += year * weight
-  }
-
-  (2 * weighted + total) / (2 * total)
-}
-
-spec fn weighted_years(weights: [Weight], end: Int) -> Int {
-  range_list(0, end).sum(year => year * weights[year])
-}

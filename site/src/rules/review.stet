@@ -3,6 +3,7 @@ import ./calibration { Estimate }
 import ./clashes
 import ./midden { Find, Sample }
 import ./periods
+import ./pushing
 import ./sequence
 import ./strain
 import ./weighing { max_layers }
@@ -18,8 +19,8 @@ pub data Row {
   find: Find,
   standing: Standing,
   combined: Estimate? = none,
-  // How many years later the stray shell has made the sample, on average.
-  shift: Int = 0,
+  // How many years later the stray shell has pushed the sample, if it has. Earlier is negative.
+  push: Int? = none,
   // Whether it's in the one clashing group that's given as a conflict's reason.
   is_in_reason: Bool = false,
   // Whether there's a conflict that setting this sample aside would end.
@@ -52,11 +53,11 @@ pub fn review(finds: [Find], set_aside: [Sample]) -> List<Row> {
   // Every sample in use has an estimate if the order fits, and none has one if it doesn't.
   claim every row in result {
     if set_aside.has(row.find.sample) {
-      row.standing == :set_aside and row.combined is none and row.shift == 0
+      row.standing == :set_aside and row.combined is none and row.push is none
     } else if fits {
       row.standing is :fitting | :strained and row.combined is not none
     } else {
-      row.standing is :clashing | :undated and row.combined is none and row.shift == 0
+      row.standing is :clashing | :undated and row.combined is none and row.push is none
     }
   }
 
@@ -181,6 +182,11 @@ fn place_of(depth: Size, finds: [Find], set_aside: [Sample]) -> Size {
 
 fn dated_row(find: Find, combined: Estimate, without_stray: read Estimate?) -> Row {
   is_strained = strain.is_strained(find.alone().weights, combined.weights)
-  shift = without_stray.map(before => combined.mean_year() - before.mean_year()) else 0
-  Row { find, standing: if is_strained { :strained } else { :fitting }, combined, shift }
+  push = if without_stray is some(before) {
+    pushing.push_between(before.weights, combined.weights)
+  } else {
+    none
+  }
+
+  Row { find, standing: if is_strained { :strained } else { :fitting }, combined, push }
 }

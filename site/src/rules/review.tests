@@ -6,16 +6,16 @@ fn with_stray_at_bottom(lab_age: Int) -> List<Find> {
   midden.trench() + [Find { sample: :stray, lab_age }]
 }
 
-test "a stray shell on top fits, and moves nothing" {
+test "a stray shell on top fits, and pushes nothing" {
   rows = review([Sample.stray.as_found()] + midden.trench(), [])
-  expect rows.all(row => row.standing == :fitting and row.shift == 0)
+  expect rows.all(row => row.standing == :fitting and row.push is none)
 }
 
 test "a stray shell at the bottom strains the layers above it, and makes them later" {
   rows = review(with_stray_at_bottom(910), [])
   expect rows.map(row => row.standing)
     == [:fitting, :strained, :fitting, :strained, :fitting, :strained]
-  expect rows.map(row => row.shift) == [2, 28, 55, 81, 105, 0]
+  expect rows.map(row => row.push) == [none, 28, 55, 81, 104, none]
 }
 
 test "a sample is pushed if nearly half of its chance moves to a later period" {
@@ -25,7 +25,7 @@ test "a sample is pushed if nearly half of its chance moves to a later period" {
 
   // Without the shell it's in 1276–1296. With it, 42% of its chance is a century later.
   expect (nut.combined?.periods else []).map(period => period.first) == [1279, 1383]
-  expect nut.shift == 47
+  expect nut.push == 47
 }
 
 test "a conflict leaves every sample without a combined estimate" {
@@ -42,16 +42,17 @@ test "a sample that's set aside has no say, and the rest keep their own estimate
   expect rows.map(row => row.combined is none) == [false, true, false, false, false, true]
 }
 
-test "a shift is measured against the same samples, less the stray shell" {
+test "a push is measured against the same samples, less the stray shell" {
   rows = review(with_stray_at_bottom(910), [:candlenut])
   without = review(midden.trench().filter(find => find.sample != :candlenut), [])
   for before in without {
     row = rows.first_where(row => row.find == before.find) else panic("a sample has no row")
-    expect row.combined?.mean_year() == before.combined.map(it => it.mean_year() + row.shift)
+    (some(from), some(to)) = (before.combined, row.combined) else panic("a sample has no estimate")
+    expect row.push == pushing.push_between(from.weights, to.weights)
   }
 
   // So without the stray shell nothing is pushed, whatever else is set aside.
-  expect review(with_stray_at_bottom(910), [:stray, each(Sample.all)]).all(row => row.shift == 0)
+  expect review(with_stray_at_bottom(910), [:stray, each(Sample.all)]).all(row => row.push is none)
 }
 
 test "every sample can be set aside" {

@@ -42,11 +42,11 @@ pub fn fault_in(finds: [Find], rows: [Row]) -> Text? {
   if rows.map(row => row.find) != finds { return "the rows aren't the finds" }
   if not can_be_ordered(finds) { return fault_in_conflict(rows) }
   if fault_in_dates(rows) is some(fault) { return fault }
-  fault_in_shifts(rows)
+  fault_in_pushes(rows)
 }
 
 fn fault_in_conflict(rows: [Row]) -> Text? {
-  if rows.any(row => row.combined is not none or row.shift != 0) { return "a conflict is dated" }
+  if rows.any(row => row.combined is not none or row.push is not none) { return "a conflict is dated" }
   finds = rows.map(row => row.find)
   groups = clashing_groups(finds)
   for row in rows {
@@ -95,22 +95,19 @@ fn fault_in_dates(rows: [Row]) -> Text? {
   none
 }
 
-fn fault_in_shifts(rows: [Row]) -> Text? {
+fn fault_in_pushes(rows: [Row]) -> Text? {
   others = rows.filter(row => row.find.sample != :stray)
   :dated(before) = midden.date(others.map(row => row.find)) else return "the stray shell is needed"
   for depth, row in others {
     name = row.find.sample.title
     after = row.combined else return "{name} has no estimate"
     moved = years_moved(before[depth].weights, after.weights)
-    is_right = if row.shift.abs() >= 10 {
-      moved.abs() >= 10.0 and (F64(row.shift) - moved).abs() <= 0.5
-    } else {
-      moved.abs() < 10.0
+    is_right = match row.push {
+      some(years) => moved.abs() >= 10.0 and (F64(years) - moved).abs() <= 0.5
+      none => moved.abs() < 10.0
     }
 
-    if not is_right {
-      return "{name} is pushed {row.shift} years, but its chance has moved {moved.to_fixed(2)}"
-    }
+    if not is_right { return "{name} has the wrong push for a move of {moved.to_fixed(2)} years" }
   }
 
   none
