@@ -219,6 +219,38 @@ test "no row changes its height while a sample is held, whatever the window and 
   }
 }
 
+test "a second click in the same spot brings back a sample that the first set aside" {
+  tab = open_tab("/")
+  tab.resize(1000, 800)
+  tab.hover("Use Candlenut")
+  for is_used in [false, true] {
+    tab.pointer_down()
+    tab.pointer_up()
+    wait(50ms)
+    expect tab.is_checked("Use Candlenut") == is_used
+  }
+
+  expect ranges(tab)[3] == "AD 1326–1353"
+}
+
+test "a box stays under the finger as it ends a conflict, and as it brings it back" {
+  set_time_limit(120s)
+  tab = open_blank_tab()
+  tab.add_touch_screen()
+  tab.visit("/")
+  tab.resize(each(320, 390), 800)
+  tab.click(scene_button("A later shell"))
+  tab.hover("Use Stray shell")
+  before = tab.bounding_box("Use Stray shell")
+  for verdict in ["The layers and the lab agree", "Conflict: no dates fit this order"] {
+    tab.tap("Use Stray shell")
+    wait(50ms)
+    after = tab.bounding_box("Use Stray shell")
+    expect after.x.is_near(before.x, 2.0) and after.y.is_near(before.y, 2.0)
+    expect heading(tab) == verdict
+  }
+}
+
 test "the keys move a sample too, and Escape leaves it where it was" {
   tab = open_tab("/")
   tab.press_in("Move Stray shell", "space")
