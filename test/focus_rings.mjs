@@ -1,12 +1,13 @@
 #!/usr/bin/env node
 // Reaches every control by the keyboard, and checks that its ring can be seen on every side.
 import assert from "node:assert/strict";
-import { withTab } from "./lib/rings.mjs";
+import { withTab } from "./lib/browser.mjs";
+import { ringContrasts } from "./lib/rings.mjs";
 
 const leastContrast = 3;
 
 async function faintRings(tab, look, width) {
-  await tab.open(look, width);
+  await tab.open({ look, width });
 
   // "Clear" can't be reached until there's a guess.
   await tab.run(() => document.querySelector(".guesses button").click());
@@ -14,7 +15,7 @@ async function faintRings(tab, look, width) {
   const reached = [], faint = [];
   for (let name; (name = await tab.nextControl()) !== null; ) {
     reached.push(name);
-    const sides = await tab.ringContrasts();
+    const sides = await ringContrasts(tab);
 
     // Stet's look cuts a slider off at the end of its track, and that side of its ring with it.
     if (await tab.run(isSliderAtStart)) delete sides.left;
