@@ -7,11 +7,7 @@ import ../rules/review { Row }
 pub view Standing(row: Row) {
   if row.push is some(years) {
     <span class="shift">
-      if years > 0 {
-        "Pushed {years} years later"
-      } else {
-        "Pushed {-years} years earlier"
-      }
+      if years > 0 { "Pushed {years} years later" } else { "Pushed {-years} years earlier" }
     </span>
   }
   <Badge standing={row.standing}/>

@@ -46,7 +46,10 @@ pub fn fault_in(finds: [Find], rows: [Row]) -> Text? {
 }
 
 fn fault_in_conflict(rows: [Row]) -> Text? {
-  if rows.any(row => row.combined is not none or row.push is not none) { return "a conflict is dated" }
+  if rows.any(row => row.combined is not none or row.push is not none) {
+    return "a conflict is dated"
+  }
+
   finds = rows.map(row => row.find)
   groups = clashing_groups(finds)
   for row in rows {
@@ -107,7 +110,9 @@ fn fault_in_pushes(rows: [Row]) -> Text? {
       none => moved.abs() < 10.0
     }
 
-    if not is_right { return "{name} has the wrong push for a move of {moved.to_fixed(2)} years" }
+    if not is_right {
+      return "{name} has the wrong push for a move of {moved.to_fixed(2)} years"
+    }
   }
 
   none
