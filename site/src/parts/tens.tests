@@ -128,7 +128,7 @@ test "the charts, the later passages and the ending don't change with it" {
   tab.click(switch_in("wiggles"))
   expect drawn(tab) == shapes and tab.texts(later) == said
   expect tab.texts(css("#stray .layer-candlenut .ranges")) == ["AD 1326–1353"]
-  expect tab.texts(css(".answer")) == ["Very likely in AD 1326–1353"]
+  expect tab.texts(css(".answer")) == ["In the undisturbed trench, very likely in AD 1326–1353"]
   expect tab.texts(css("#asking .period > *")) == ["123–155 years", "96% chance"]
 }
 
