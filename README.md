@@ -36,6 +36,7 @@ How should "Round to tens" read where two periods would run into each other? A l
 - In a conflict, neither question gets a number or a hill.
 - No combined date is ever shown as the answer of a trench that's in conflict.
 - "Pushed" appears only for a move of at least ten years, and its figure is within half a year of that move.
+- Pressing a "Use" box twice in the same spot leaves the trench as it was.
 - Rounding to tens never leaves out a likely year. With it off, no year is rounded.
 - No period or span reads "100% chance" unless it's certain.
 
@@ -77,6 +78,10 @@ In the questions:
 - The **likely lengths** are the likeliest ones that hold 95% of the chance. They're picked and listed as one sample's years are, but never rounded to tens.
 - If any sample is strained, both answers are given with a warning.
 - In a conflict, one sentence takes the place of both answers, whichever samples are chosen. The trench is drawn with no hills, and the controls still work.
+
+On the screen, at every width from 320 up:
+
+- A "Use" box that's ticked or unticked stays where it is, within 2 pixels. It keeps to its row's corner, and the page scrolls as the rows above it change. In a window so tall that the page can't scroll that far, it gains some blank room at one end.
 
 ## What's proved
 
@@ -139,6 +144,7 @@ These rules hold for every result that's worked out. That the work finishes, or 
 - **Strain, and that a push compares the right two estimates:** the sample's with the stray shell and without it. In each trench, every push, and every lack of one, is checked against how far the sample's chance has moved.
 - **All that the page draws and says,** including the names and years in a conflict's verdict, the warning about strain, the ending's sentence about a conflict, and that moving, ticking and sliding change the trench and its answers as they should. Page tests read back the ranges and the drawings, and cover dragging, touch, the keys, interrupted gestures and narrow screens. The trench's rows keep their heights while a sample is held, or it would jump between places.
 - **The focus rings.** test/focus_rings.mjs measures each control's ring from pictures, in both looks and at two widths. At the end of a slider's track, Stet's look cuts off one side of the ring, which isn't counted.
+- **That a pressed control stays put.** test/steady_controls.mjs presses every box, switch and button in each layout, and the "Use" boxes in very tall windows too.
 
 That the undisturbed trench has no conflict is tested, and checked as the page runs.
 

@@ -1,5 +1,6 @@
 // The third passage, in which the order of the layers trims every sample's years.
 import ../parts/layer { Layer, Trench }
+import ../parts/scrolling
 import ../rules/calibration { Estimate }
 import ../rules/midden
 import ./guesses
@@ -10,6 +11,11 @@ var is_ordered = false
 
 live alone = finds.map(find => find.alone())
 live combined = midden.trench_in_order()
+
+fn set_ordered(is_ordered: Bool) {
+  @is_ordered = is_ordered
+  scrolling.stay_in_place("#layers .controls")
+}
 
 fn year_count(estimates: [Estimate]) -> Int { estimates.sum(estimate => estimate.year_count()) }
 
@@ -26,10 +32,10 @@ pub view Passage() {
     </div>
     <div class="controls">
       <div class="choices" role="group" aria-label="How to date the samples">
-        <button aria-pressed={not @is_ordered} on.click={@is_ordered = false}>
+        <button aria-pressed={not @is_ordered} on.click={set_ordered(false)}>
           "Each on its own"
         </button>
-        <button aria-pressed={@is_ordered} on.click={@is_ordered = true}>
+        <button aria-pressed={@is_ordered} on.click={set_ordered(true)}>
           "Use the layer order"
         </button>
       </div>

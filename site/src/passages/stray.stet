@@ -2,6 +2,7 @@
 import page
 import extra/sortable
 import ../parts/layer { Layer, Trench }
+import ../parts/scrolling
 import ../parts/slider { Limits, Slider }
 import ../rules/midden { Find, Sample }
 import ../rules/review { Row }
@@ -111,7 +112,10 @@ view SampleRow(row: Row, keeps_height: Bool) {
           type="checkbox"
           aria-label="Use {row.find.sample.title}"
           checked={row.standing != :set_aside}
-          on.change={set_used(row.find.sample, checked)}
+          on.change={
+            set_used(row.find.sample, checked)
+            scrolling.stay_in_place("#stray .layer-{row.find.sample.name} .use")
+          }
         />
         "Use"
       </label>
