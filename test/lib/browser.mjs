@@ -84,6 +84,10 @@ class Tab {
     return (await this.call("Runtime.evaluate", options)).result.value;
   }
 
+  click(selector) {
+    return this.run(selector => document.querySelector(selector).click(), selector);
+  }
+
   async press(key) {
     const windowsVirtualKeyCode = { Tab: 9, " ": 32 }[key];
     for (const type of ["keyDown", "keyUp"]) {
