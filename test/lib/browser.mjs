@@ -89,7 +89,7 @@ class Tab {
   }
 
   async press(key) {
-    const windowsVirtualKeyCode = { Tab: 9, " ": 32 }[key];
+    const windowsVirtualKeyCode = { Tab: 9, " ": 32, ArrowUp: 38, ArrowDown: 40 }[key];
     for (const type of ["keyDown", "keyUp"]) {
       await this.call("Input.dispatchKeyEvent", { type, key, windowsVirtualKeyCode });
     }
@@ -105,8 +105,16 @@ class Tab {
     });
   }
 
+  // Waits for the page to be drawn, and skips to the end of whatever is moving.
+  settle() {
+    return this.run(async () => {
+      await new Promise(requestAnimationFrame);
+      document.getAnimations().forEach(animation => animation.finish());
+    });
+  }
+
   async picture(clip) {
-    await this.run(() => document.getAnimations().forEach(animation => animation.finish()));
+    await this.settle();
     return (await this.call("Page.captureScreenshot", { clip })).data;
   }
 }

@@ -6,12 +6,16 @@ export function unreadableWords(selector) {
   const faults = [];
   if (page.scrollWidth > page.clientWidth) faults.push("the page scrolls sideways");
 
+  // Words that are only for a screen reader are hidden in a box of one pixel.
+  const isSpoken = element =>
+    element !== null && (element.offsetWidth === 1 || isSpoken(element.parentElement));
+
   // A word's box is trimmed to about the height of its letters.
   function* wordsIn(root) {
     const walker = document.createTreeWalker(root, NodeFilter.SHOW_TEXT);
     for (let node; (node = walker.nextNode()); ) {
       const element = node.parentElement;
-      if (!element.checkVisibility() || element.closest("option, .sr-only")) continue;
+      if (!element.checkVisibility() || element.closest("option") || isSpoken(element)) continue;
       for (const { 0: name, index } of node.data.matchAll(/\S+/g)) {
         const range = new Range();
         range.setStart(node, index);
