@@ -82,6 +82,8 @@ In the questions:
 On the screen, at every width from 320 up:
 
 - A "Use" box that's ticked or unticked stays where it is, within 2 pixels. It keeps to its row's corner, and the page scrolls as the rows above it change. In a window so tall that the page can't scroll that far, it gains some blank room at one end.
+- With the browser's text at up to 24 pixels, the page doesn't scroll sideways, and no words are cut off or lie over others. Where enlarged text leaves no room beside the soil, a sample's years go under its name.
+- The trench's rows keep their heights while a sample is held, or it would jump between places. A row's hills give way to its words, and words that outgrow the whole row are shrunk until the drop.
 
 ## What's proved
 
@@ -142,9 +144,10 @@ These rules hold for every result that's worked out. That the work finishes, or 
 - **The switch "Round to tens":** that it's one setting, and changes only the two lists and the first heading. At every setting of both passages, the rounded periods and their chances are compared with a plain calculation, which also shows that none runs off the curve.
 - **That the first prompt is true.** The likely years are those where the curve is closest to the band's middle, at every setting.
 - **Strain, and that a push compares the right two estimates:** the sample's with the stray shell and without it. In each trench, every push, and every lack of one, is checked against how far the sample's chance has moved.
-- **All that the page draws and says,** including the names and years in a conflict's verdict, the warning about strain, the ending's sentence about a conflict, and that moving, ticking and sliding change the trench and its answers as they should. Page tests read back the ranges and the drawings, and cover dragging, touch, the keys, interrupted gestures and narrow screens. The trench's rows keep their heights while a sample is held, or it would jump between places.
+- **All that the page draws and says,** including the names and years in a conflict's verdict, the warning about strain, the ending's sentence about a conflict, and that moving, ticking and sliding change the trench and its answers as they should. Page tests read back the ranges and the drawings, and cover dragging, touch, the keys, interrupted gestures and narrow screens.
 - **The focus rings.** test/focus_rings.mjs measures each control's ring from pictures, in both looks and at two widths. At the end of a slider's track, Stet's look cuts off one side of the ring, which isn't counted.
 - **That a pressed control stays put.** test/steady_controls.mjs presses every box, switch and button in each layout, and the "Use" boxes in very tall windows too.
+- **That every word can be read.** test/large_text.mjs uses the whole page in each layout, with text of 16, 20 and 24 pixels, and measures where each word is. It only knows the fonts that are installed where it runs.
 
 That the undisturbed trench has no conflict is tested, and checked as the page runs.
 

@@ -6,6 +6,7 @@
 @import "./styles/stray.css";
 @import "./styles/asking.css";
 @import "./styles/ending.css";
+@import "./styles/large_text.css";
 
 @palette { color: #0b7480; gray: warm }
 

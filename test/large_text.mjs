@@ -5,11 +5,12 @@ import assert from "node:assert/strict";
 import { withTab } from "./lib/browser.mjs";
 import { unreadableWords } from "./lib/words.mjs";
 
-// Each layout is tightest at its narrow end, which moves with the size of the text.
+// Each layout is tightest at its narrow end, which moves with the size of the text. On a touch
+// screen, Stet's look makes some words larger still.
 const screens = [
   ...[320, 390, 545, 641, 961, 1121].map(width => ({ width, text: 16 })),
   ...[320, 360, 400].map(width => ({ width, text: 20 })),
-  ...[320, 390, 480, 817, 961, 1441].map(width => ({ width, text: 24 })),
+  ...[320, 390, 480, 817, 961, 1441].map(width => ({ width, text: 24, touch: true })),
 ];
 
 function slide(tab, label, share) {

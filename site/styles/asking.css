@@ -21,7 +21,9 @@
   display: grid;
   place-content: center;
   justify-items: center;
+  width: 2.75rem;
   height: 2rem;
+  margin-left: calc(50% - 2.75rem / 2);
   border-radius: 8px;
   background: var(--ink);
   color: var(--sheet);
@@ -35,7 +37,8 @@
 .caution { --tone: var(--caution); margin: .4rem 0 0; padding: .7rem 1rem; border-radius: 10px; background: color-mix(in srgb, var(--tone) 11%, transparent); color: var(--tone); font-weight: 600 }
 .caution.conflict { --tone: var(--alarm) }
 
-.pair { display: grid; grid-template-columns: repeat(2, minmax(0, 13rem)); gap: .8rem }
+.pair { display: flex; flex-wrap: wrap; gap: .8rem }
+.pair label { flex: 1; min-width: max-content; max-width: 13rem }
 .lengths { padding-inline: .5rem }
 .lengths .strip { height: 5.5rem }
 .passage .lengths .year-title { margin: 0; font-size: .8rem }

@@ -57,7 +57,7 @@
 .correction .from { bottom: 100% }
 
 .correction .amount {
-  inset: 0 2.6rem 22px auto;
+  inset: 0 2.6rem 1.375rem auto;
   display: flex;
   align-items: center;
   padding-right: .5rem;

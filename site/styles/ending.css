@@ -6,7 +6,7 @@
 .answer strong { color: #ffc596; white-space: nowrap }
 .reason { max-width: 40rem; margin: auto; font-size: 1.05rem; line-height: 1.6 }
 
-.questions { display: grid; grid-template-columns: repeat(auto-fit, minmax(14rem, 1fr)); gap: 1rem; margin: 0; padding: 0; list-style: none; text-align: left }
+.questions { display: grid; grid-template-columns: repeat(auto-fit, minmax(min(14rem, 100%), 1fr)); gap: 1rem; margin: 0; padding: 0; list-style: none; text-align: left }
 .questions li { margin: 0; padding: 1.2rem; border-radius: 14px; background: #ffffff12 }
 .questions svg { width: 1.6rem; height: 1.6rem; color: #8fe0dc }
 .questions h4 { margin: .5rem 0 .3rem; font: 700 1.05rem var(--font-sans); color: inherit }

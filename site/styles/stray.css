@@ -25,7 +25,8 @@
 /* Where the years have little room, the notes go under the ranges and the box. */
 @media (width <= 40rem), (60rem < width <= 70rem) {
   #stray .summary { padding: .2rem 0 0 }
-  #stray .ranges { width: 100%; padding-right: var(--use-room) }
+  #stray .ranges { width: 100% }
+  #stray .ranges::before { content: ""; float: right; width: var(--use-room); height: 1.25rem }
 }
 
 @media (max-width: 40rem) {

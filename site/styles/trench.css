@@ -36,7 +36,7 @@
 .token svg { width: 1.4rem; height: 1.4rem }
 
 .dates { display: flex; flex-direction: column; justify-content: space-between; overflow-y: clip; border-top: 1px solid var(--hairline) }
-.summary { display: flex; flex: none; flex-wrap: wrap; align-items: center; gap: 0 .6rem; min-height: 1.75rem }
+.summary { display: flex; flex: none; flex-wrap: wrap; align-items: center; gap: 0 .6rem; min-height: 1.75rem; transform-origin: top left }
 .ranges { margin: 0 auto 0 0; font-size: .85rem; font-variant-numeric: tabular-nums; color: var(--soft-ink) }
 .ranges span { white-space: nowrap }
 .ranges.combined { font-size: .95rem; font-weight: 700; color: var(--lagoon) }
@@ -50,7 +50,7 @@
 .dot { position: absolute; width: 6px; height: 6px; border: 1px solid var(--sheet); border-radius: 50%; background: var(--ink); translate: -50% 0 }
 .pin { --tone: var(--ink); position: absolute; inset-block: 0; border-left: 2px solid var(--tone); transition: left .25s }
 .pin.too-young { --tone: var(--alarm) }
-.pin b { position: absolute; top: 0; left: 0; padding: 0 .35rem; border-radius: 4px; background: var(--tone); color: var(--sheet); font-size: .75rem; white-space: nowrap; translate: -50% 0 }
+.pin b { position: absolute; top: 0; left: 0; padding: 0 .35rem; border-radius: 4px; background: var(--tone); color: var(--sheet); font-size: .75rem; white-space: nowrap }
 
 @media (max-width: 40rem) {
   .trench { --soil-width: 5.6rem; --soil-gap: .8rem }

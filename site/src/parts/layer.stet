@@ -18,18 +18,20 @@ fn icon_of(sample: Sample) -> icons.Drawing {
 }
 
 // With a `combined` estimate, the sample's own is only outlined. `notes` go beside the years, and
-// `marks` are laid over the strip. With a `height`, in pixels, the strip gives way to the words.
+// `marks` are laid over the strip. With a `height`, in pixels, the strip gives way to the words,
+// and `word_scale` is for words that still wouldn't fit.
 pub view Layer(
   find: Find,
   combined: Estimate?,
   height: F64? = none,
+  word_scale: F64 = 1.0,
   notes: view() = view() {},
   marks: view() = view() {},
 ) {
   live alone = find.alone()
 
   <BareLayer find={find} height={height}>
-    <div class="summary">
+    <div class="summary" style.scale={if word_scale < 1.0 { "{word_scale}" } else { none }}>
       if combined is some(estimate) {
         <p class="ranges combined"><Ranges estimate={estimate}/></p>
       } else {

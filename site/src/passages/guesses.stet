@@ -86,7 +86,8 @@ pub view Marks(depth: Size) {
       class.too-young={is_too_young}
       style.left="{layer.years.percent(guess[depth])}%"
     >
-      <b>
+      // The nearer the pin is to an edge, the more of its label is on the other side.
+      <b style.translate="{-layer.years.percent(guess[depth])}%">
         if is_too_young { "{guess[depth]}: too young" } else { "{guess[depth]}" }
       </b>
     </span>

@@ -93,18 +93,28 @@ pub view Passage() {
 // another place, and the held sample would jump back and forth.
 view SampleRow(row: Row, keeps_height: Bool) {
   var height: F64? = none
+  var word_scale = 1.0
+  live selector = "#stray .layer-{row.find.sample.name}"
 
   task measure {
     restart on keeps_height
 
-    @height = if keeps_height {
-      page.rect("#stray .layer-{row.find.sample.name}")?.height
-    } else {
-      none
-    }
+    @height = if keeps_height { page.rect(@selector)?.height } else { none }
   }
 
-  <Layer find={row.find} combined={row.combined} height={@height}>
+  // Words that outgrow the whole row are shrunk until the drop, so that none is cut off.
+  task fit_words {
+    restart on row, @height
+
+    @word_scale = 1.0
+    if @height is none { return }
+    await next_draw()
+    (some(room), some(words)) =
+      (page.rect("{@selector} .dates"), page.rect("{@selector} .summary")) else return
+    @word_scale = min(room.height / words.height, 1.0)
+  }
+
+  <Layer find={row.find} combined={row.combined} height={@height} word_scale={@word_scale}>
     view notes() {
       <Standing row={row}/>
       <label class="use">
@@ -114,7 +124,7 @@ view SampleRow(row: Row, keeps_height: Bool) {
           checked={row.standing != :set_aside}
           on.change={
             set_used(row.find.sample, checked)
-            scrolling.stay_in_place("#stray .layer-{row.find.sample.name} .use")
+            scrolling.stay_in_place("{@selector} .use")
           }
         />
         "Use"
