@@ -65,9 +65,13 @@ class Tab {
   }
 
   // Loads the page afresh, in the "light" or the "dark" look. `text` is the size of the browser's.
-  async open({ look = "light", width, height = 800, text = 16, touch = false }) {
+  async open({ look = "light", width, height = 800, text = 16, touch = false, contrast = false }) {
     const screen = { width, height, deviceScaleFactor: 1, mobile: false };
-    const features = [{ name: "prefers-color-scheme", value: look }];
+    const features = [
+      { name: "prefers-color-scheme", value: look },
+      { name: "forced-colors", value: contrast ? "active" : "none" },
+    ];
+
     await this.call("Emulation.setDeviceMetricsOverride", screen);
     await this.call("Emulation.setEmulatedMedia", { features });
     await this.call("Emulation.setTouchEmulationEnabled", { enabled: touch });

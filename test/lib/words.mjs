@@ -3,6 +3,7 @@
 // This runs in the page. It lists what's wrong within the elements that match `selector`.
 export function unreadableWords(selector) {
   const page = document.documentElement;
+  const opaque = "input, .token, .sortable-handle svg, .handle > span";
   const faults = [];
   if (page.scrollWidth > page.clientWidth) faults.push("the page scrolls sideways");
 
@@ -53,7 +54,7 @@ export function unreadableWords(selector) {
 
   for (const root of document.querySelectorAll(selector)) {
     const words = [...wordsIn(root)];
-    const covers = [...root.querySelectorAll("input, .token, .sortable-handle svg, .handle > span")];
+    const covers = [...root.querySelectorAll(opaque)];
     for (const [at, word] of words.entries()) {
       if (isCutOff(word)) faults.push(`"${word.name}" is cut off`);
       const other = words.slice(at + 1).find(other => overlap(word, other));
