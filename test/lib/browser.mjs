@@ -65,7 +65,7 @@ class Tab {
   }
 
   // Loads the page afresh, in the "light" or the "dark" look. `text` is the size of the browser's.
-  async open({ look = "light", width, height = 800, text = 16, touch = false, contrast = false }) {
+  async open({ look = "light", width, height = 800, text = 16, touch = false, contrast, media }) {
     const screen = { width, height, deviceScaleFactor: 1, mobile: false };
     const features = [
       { name: "prefers-color-scheme", value: look },
@@ -73,7 +73,7 @@ class Tab {
     ];
 
     await this.call("Emulation.setDeviceMetricsOverride", screen);
-    await this.call("Emulation.setEmulatedMedia", { features });
+    await this.call("Emulation.setEmulatedMedia", { features, media });
     await this.call("Emulation.setTouchEmulationEnabled", { enabled: touch });
     await this.call("Page.setFontSizes", { fontSizes: { standard: text } });
     await this.call("Page.navigate", { url: this.address });

@@ -1,4 +1,5 @@
 // Prints the page without backgrounds, and reads the PDF that Chromium makes.
+import assert from "node:assert/strict";
 import { inflateSync } from "node:zlib";
 
 const color = /([\d.]+) ([\d.]+) ([\d.]+) rg/g;
@@ -9,6 +10,24 @@ async function print(tab, paper) {
   const { data } = await tab.call("Page.printToPDF", { printBackground: false, ...paper });
   return [...atob(data).matchAll(/FlateDecode[^>]*>> stream\n(.*?)\nendstream/gs)]
     .map(([, packed]) => inflateSync(Buffer.from(packed, "latin1")).toString("latin1"));
+}
+
+// The color of each run of words, as it's printed.
+export async function inksOfWords(tab) {
+  const inks = [];
+  for (const page of await print(tab)) {
+    // "q" saves the color, "Q" goes back to it, and "BT" begins some words.
+    const saved = [[0, 0, 0]];
+    for (const step of page.matchAll(new RegExp(`${color.source}|^q$|^Q$|^BT$`, "gm"))) {
+      if (step[0] === "q") saved.push(saved.at(-1));
+      else if (step[0] === "Q") saved.pop();
+      else if (step[0] === "BT") inks.push(saved.at(-1));
+      else saved[saved.length - 1] = colorIn(step);
+    }
+  }
+
+  assert.ok(inks.length > 100, "the PDF's words weren't found");
+  return inks;
 }
 
 // Names each element that matches `selector` and isn't on just one page. To find them in the PDF,
