@@ -85,6 +85,11 @@ On the screen, at every width from 320 up:
 - With the browser's text at up to 24 pixels, the page doesn't scroll sideways, and no words are cut off or lie over others. Where enlarged text leaves no room beside the soil, a sample's years go under its name.
 - The trench's rows keep their heights while a sample is held, or it would jump between places. A row's hills give way to its words, and words that outgrow the whole row are shrunk until the drop.
 
+In high contrast, and in a print with or without backgrounds:
+
+- The year's line and every legend's keys show, and each key looks like the hills that it stands for. "On its own" has two, since those hills are solid alone and dashed behind the years in order.
+- In a print, the samples' names and the ending are as dark as the story, and no row or chart is split between pages.
+
 ## What's proved
 
 Each year or length has a **weight**, which says how likely it is. A year is possible for a sample if the sample's own measurement gives it any weight. The size of the weights is only tested, and so is what the page draws and says. The rules below are proved whatever their size.
@@ -148,6 +153,7 @@ These rules hold for every result that's worked out. That the work finishes, or 
 - **The focus rings.** test/focus_rings.mjs measures each control's ring from pictures, in both looks and at two widths. At the end of a slider's track, Stet's look cuts off one side of the ring, which isn't counted.
 - **That a pressed control stays put.** test/steady_controls.mjs presses every box, switch and button in each layout, and the "Use" boxes in very tall windows too.
 - **That every word can be read.** test/large_text.mjs uses the whole page in each layout, with text of 16, 20 and 24 pixels, and measures where each word is. It only knows the fonts that are installed where it runs.
+- **High contrast and printing.** test/contrast_and_print.mjs finds the line and the keys in pictures, in both looks. For a print, those are of the screen with the print's styles and no backgrounds. The words' colors and the page breaks are read from real PDFs, on four sizes of paper.
 
 That the undisturbed trench has no conflict is tested, and checked as the page runs.
 

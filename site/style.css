@@ -7,6 +7,7 @@
 @import "./styles/asking.css";
 @import "./styles/ending.css";
 @import "./styles/large_text.css";
+@import "./styles/print.css";
 
 @palette { color: #0b7480; gray: warm }
 

@@ -1,9 +1,8 @@
 #asking h3 { margin: 0; font-size: 1.25rem }
 #asking .slider b { color: var(--lagoon) }
-.legend .key-later::before { background: color-mix(in srgb, var(--lagoon) 16%, transparent); box-shadow: inset 0 0 0 1px var(--lagoon) }
 
-.whole { fill: var(--lagoon); fill-opacity: .16; stroke: var(--lagoon) }
-.before { fill: var(--lagoon) }
+.whole, .key-later { fill: var(--lagoon); fill-opacity: .16; stroke: var(--lagoon) }
+.before, .key-before { fill: var(--lagoon) }
 
 .chance { margin: 0; font-size: .85rem; font-variant-numeric: tabular-nums; white-space: nowrap; color: var(--soft-ink) }
 .chance b { font-size: .95rem; color: var(--lagoon) }
@@ -15,7 +14,7 @@
 
 /* A finger drags the line from here, and can still scroll the page up and down. */
 .year-line { position: absolute; inset-block: 0; width: 44px; translate: -50% 0; cursor: grab; touch-action: pan-y }
-.year-line::before { content: ""; position: absolute; inset: 2rem 21px 0; background: var(--ink) }
+.year-line::before { content: ""; position: absolute; inset: 2rem 21px 0; border-left: 2px solid var(--ink) }
 
 .year-line > span {
   display: grid;

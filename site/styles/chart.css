@@ -1,5 +1,5 @@
 /* The drawings stretch to fit, so their lines keep a width in pixels and their labels are HTML. */
-.chart svg *, .strip * { vector-effect: non-scaling-stroke }
+.chart svg *, .strip *, .legend svg * { vector-effect: non-scaling-stroke }
 
 .chart { padding-inline: 2.4rem .5rem; user-select: none }
 .age-title, .year-title { margin: 0; font-size: .8rem; font-weight: 600 }
@@ -77,9 +77,9 @@
 .outline-name { position: relative }
 .outline-name span { position: absolute; bottom: 3.2rem; margin-left: .3rem; font-size: .8rem; color: var(--soft-ink) }
 
-.hills { fill: var(--lagoon) }
+.hills, .key-combined { fill: var(--lagoon) }
 .hills .possible { fill-opacity: .3 }
-.outline { fill: var(--driftwood); fill-opacity: .16; stroke: var(--driftwood); stroke-dasharray: 3 3 }
+.outline, .key-outline { fill: var(--driftwood); fill-opacity: .16; stroke: var(--driftwood); stroke-dasharray: 3 3 }
 
 /* Low down in a narrow chart, the handle would hide the part of the curve that the band meets. */
 @media (max-width: 75rem) {

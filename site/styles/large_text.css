@@ -13,7 +13,7 @@
   .layer, .trench-edge { grid-template-columns: minmax(0, 1fr) }
   .layer { grid-template-rows: auto minmax(0, 1fr) }
   .trench-edge .year-labels { order: -1 }
-  .legend { flex-wrap: wrap; justify-content: start; gap: 0 1rem; margin: 0 0 .4rem }
+  .legend { justify-content: start; margin: 0 0 .4rem }
   .soil { flex-direction: row; justify-content: start; gap: .4rem; padding: .5rem .4rem .3rem; text-align: left }
   .soil::before { inset: 0 }
   .layers .sortable-handle { top: 2.4rem; right: 0; left: auto }

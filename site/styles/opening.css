@@ -6,7 +6,7 @@
 .opening em { color: var(--lagoon); white-space: nowrap }
 .opening p { max-width: min(35rem, 48vw); margin: .75rem 0 0; font-size: 1.08rem; color: var(--ink) }
 
-@media (prefers-color-scheme: dark) {
+@media screen and (prefers-color-scheme: dark) {
   .opening::before { filter: brightness(.62) }
 }
 

@@ -6,9 +6,8 @@
 
 .trench-edge { font-size: .8rem; color: var(--soft-ink) }
 .trench-edge > span { padding-block: .2rem .5rem; font-weight: 600 }
-.legend { display: flex; justify-content: end; gap: 1rem; margin: .2rem 0 0 }
-.legend span::before { content: ""; display: inline-block; width: .7rem; height: .7rem; margin-right: .35rem; border-radius: 50% 50% 0 0; background: var(--lagoon) }
-.legend .key-alone::before { background: var(--driftwood) }
+.legend { display: flex; flex-wrap: wrap; align-content: start; justify-content: end; gap: 0 1rem; margin: .2rem 0 0 }
+.legend svg { display: inline-block; width: .8rem; height: .8rem; margin-right: .3rem; overflow: visible; vertical-align: -.05rem }
 
 .layer-stray { --earth: #6b6036; --shift: 190px }
 .layer-coconut { --earth: #6a4f36; --shift: 0 }
@@ -42,7 +41,7 @@
 .ranges.combined { font-size: .95rem; font-weight: 700; color: var(--lagoon) }
 .years { position: relative; height: 3.2rem; min-height: 0 }
 .years .hills { transition: fill .4s }
-.years.alone .hills { fill: var(--driftwood) }
+.years.alone .hills, .key-alone { fill: var(--driftwood) }
 
 .guesses { display: grid; gap: .7rem; padding-top: 1rem; border-top: 1px solid var(--hairline) }
 .guesses p { margin: 0; font-size: .95rem; line-height: 1.5 }

@@ -99,7 +99,13 @@ pub view Trench(legend: view() = view() { <OrderKeys/> }, children: view()) {
   </div>
 }
 
+// A sample's own hills are solid, unless they're outlined behind its years in order.
 view OrderKeys() {
-  <span class="key-alone">"On its own"</span>
-  <span class="key-combined">"In layer order"</span>
+  <span><Key class="key-alone"/><Key class="key-outline"/>"On its own"</span>
+  <span><Key class="key-combined"/>"In layer order"</span>
+}
+
+// A little hill for a legend. It's a drawing, as the hills are, so it shows wherever they do.
+pub view Key(...svg) {
+  <svg viewBox="0 0 12 12" aria-hidden="true" ...><path d="M0,12 C1,-4 11,-4 12,12 Z"/></svg>
 }

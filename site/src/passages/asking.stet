@@ -1,7 +1,7 @@
 // The fifth passage, in which the reader puts two questions to the crab's trench.
 import icons { Icon }
 import ../parts/drag_field { DragField }
-import ../parts/layer { BareLayer, Trench }
+import ../parts/layer { BareLayer, Key, Trench }
 import ../parts/period_list { PeriodList }
 import ../parts/scrolling
 import ../parts/shapes { Axis }
@@ -50,8 +50,8 @@ pub view Passage() {
       <h3>"Was it before?"</h3>
       <Trench>
         view legend() {
-          <span>"Before"</span>
-          <span class="key-later">"Not before"</span>
+          <span><Key class="key-before"/>"Before"</span>
+          <span><Key class="key-later"/>"Not before"</span>
         }
         <div class="crossed">
           <ul class="layers" aria-label="Chances, from the top down">
