@@ -22,10 +22,6 @@ It's written in Stet, whose pages are experimental. It has only been tried in Ch
 
 In site/src, rules/ has the model and its claims, rules/proofs/ has the longer lemmas, parts/ has the charts, and passages/ has the story.
 
-## An open question
-
-How should "Round to tens" read where two periods would run into each other? A lab result of 600 ± 20 has two periods only seven years apart, and rounding both would close the gap. The brief says that periods are never merged across an unlikely gap, so the two years beside such a gap stay exact, and the page says why. That happens at about one in eight of the first passage's settings.
-
 ## The rules that it keeps
 
 - Reported ranges are whole years, and likely periods are never merged across an unlikely gap.
