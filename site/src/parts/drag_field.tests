@@ -1,4 +1,5 @@
-import test_tabs { BrowserTab, css, open_blank_tab, open_tab }
+import test_tabs { BrowserTab, css, open_tab }
+import ../reader { open_touch_screen }
 
 with test_tabs
 
@@ -13,13 +14,6 @@ fn depth_of(tab: BrowserTab, age: F64) -> F64 {
 fn is_band_near(tab: BrowserTab, age: Int) -> Bool {
   shown = tab.value("Lab result").to_int() else panic("the slider has no number")
   (shown - age).abs() <= 4
-}
-
-fn open_touch_screen() -> BrowserTab {
-  tab = open_blank_tab()
-  tab.add_touch_screen()
-  tab.visit("/")
-  tab
 }
 
 test "the band follows a drag, and stays where it's let go" {

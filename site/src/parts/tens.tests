@@ -1,6 +1,7 @@
 // The figures are the owner's, except beside narrow gaps, where they come from a separate
 // calculation in Python.
-import test_tabs { BrowserTab, css, open_blank_tab, open_tab, wait }
+import test_tabs { BrowserTab, css, open_tab, wait }
+import ../reader { open_touch_screen }
 
 with test_tabs
 
@@ -148,9 +149,7 @@ test "it stays on through a drag and every button of its passages" {
 }
 
 test "it works by the keyboard and by a finger" {
-  tab = open_blank_tab()
-  tab.add_touch_screen()
-  tab.visit("/")
+  tab = open_touch_screen()
   tab.resize(390, 800)
   passage = each("wiggles", "seawater")
   tab.press_in(switch_in(passage), "space")

@@ -1,5 +1,8 @@
 // The figures here are the owner's.
-import test_tabs { BrowserTab, css, open_blank_tab, open_tab, wait }
+import test_tabs { BrowserTab, css, open_tab, wait }
+import ../reader {
+  carry_by_keys, carry_shell_by_mouse, move_by_keys, open_touch_screen, press_scene,
+}
 import ../rules/midden { Sample }
 
 with test_tabs
@@ -7,8 +10,6 @@ with test_tabs
 const strain_warning = "The trench is under strain, so these answers deserve less trust."
 const no_answer = "No dates fit this order, so the trench can’t answer."
 const no_pair = "Choose two different samples that are in use."
-
-fn press_scene(tab: BrowserTab, title: Str) { tab.click(css("#asking button", text: title)) }
 
 fn set_year(tab: BrowserTab, to: Int) { tab.type("Before the year", "{to}") }
 
@@ -141,7 +142,7 @@ test "a sample that's set aside says so, and has no chance, no hill and no say" 
 
 test "the crab's buttons act on the one trench, and strain brings a warning" {
   tab = open_tab("/")
-  press_scene(tab, "Down a burrow")
+  press_scene(tab, "Down a burrow", passage: "asking")
   expect tab.texts(css("#stray h4"))[5] == "Stray shell"
   expect tab.texts(css("#stray [aria-pressed=true], #asking [aria-pressed=true]"))
     == ["Down a burrow", "Down a burrow"]
@@ -159,17 +160,17 @@ test "a conflict has no answers, and what was asked is answered when it ends" {
   set_year(tab, 1300)
   expect tab.count(answers) == 20
 
-  press_scene(tab, "A later shell")
+  press_scene(tab, "A later shell", passage: "asking")
   expect cautions(tab) == [no_answer] and tab.count(answers) == 0 and caption(tab) == []
 
-  press_scene(tab, "Left on top")
+  press_scene(tab, "Left on top", passage: "asking")
   expect cautions(tab) == [] and said_of(tab, :clam) == "13% before AD 1300"
   expect lengths_shown(tab) == ["25–73 years", "95% chance"]
 }
 
 test "a conflict says only that it can't answer, whichever samples are chosen" {
   tab = open_tab("/")
-  press_scene(tab, "A later shell")
+  press_scene(tab, "A later shell", passage: "asking")
   tab.click("Use Giant clam")
   choose(tab, :coconut, each(Sample.coconut, Sample.clam))
   expect cautions(tab) == [no_answer] and caption(tab) == []
@@ -190,8 +191,7 @@ test "one sample alone still has a chance, and an empty trench has none" {
 
 test "the answers follow a held sample, and go back if the move is canceled" {
   tab = open_tab("/")
-  tab.press_in("Move Stray shell", "space")
-  for _ in 0..5 { tab.press("down") }
+  carry_by_keys(tab, :stray, 5)
   expect_burrow_answers(tab)
   tab.press("escape")
   expect_undisturbed_answers(tab)
@@ -203,18 +203,13 @@ test "the answers follow the stray shell's slider, and a shell that the mouse is
   expect said_of(tab, :stray) == "0% before AD 1350"
   expect tab.texts(css("#asking .layer-stray small")) == ["Lab 840 − 400"]
 
-  tab.hover(css("#stray .layer-pearl .soil"))
-  tab.point_at(css("#stray .layer-stray .soil"), 60.0, 30.0)
-  tab.pointer_down()
-  tab.point_at(css("#stray .layers"), 60.0, 80.0)
-  tab.point_at(css("#stray .layers"), 60.0, 135.0)
+  carry_shell_by_mouse(tab)
   expect tab.texts(css("#asking h4"))[1] == "Stray shell" and cautions(tab) == [no_answer]
 }
 
 test "the narrowest fit is a span of one length" {
   tab = open_tab("/")
-  tab.press_in("Move Stray shell", "space")
-  for key in ["down", "space"] { tab.press(key) }
+  move_by_keys(tab, :stray, 1)
 
   // The shell's first possible year is then the coconut's last.
   tab.type("Stray shell’s lab result", "850")
@@ -225,12 +220,9 @@ test "the narrowest fit is a span of one length" {
 test "a span that leaves out a possible length reads over 99%, and not 100%" {
   tab = open_tab("/")
   tab.click("Use Giant clam")
-  for (sample, steps) in [(Sample.candlenut, 3), (Sample.charcoal, 3), (Sample.pearl, 1)] {
-    tab.press_in("Move {sample.title}", "space")
-    for _ in 0..steps { tab.press("up") }
-    tab.press("space")
-  }
-
+  move_by_keys(tab, :candlenut, -3)
+  move_by_keys(tab, :charcoal, -3)
+  move_by_keys(tab, :pearl, -1)
   expect tab.texts(css("#asking h4"))[..5]
     == ["Candlenut", "Stray shell", "Oven charcoal", "Pearl shell", "Burnt coconut"]
 
@@ -252,7 +244,7 @@ fn level(chance: Str) -> F64 {
 test "as the page words them, chances never fall with depth or with the year" {
   set_time_limit(120s)
   tab = open_tab("/")
-  press_scene(tab, each("Left on top", "Down a burrow"))
+  press_scene(tab, each("Left on top", "Down a burrow"), passage: "asking")
   var before = List.filled(6, 0.0)
   for at in 1200..=1500 by 5 {
     set_year(tab, at)
@@ -295,7 +287,7 @@ test "the line follows a drag to either end, and stays where it's let go" {
 
 test "a press brings the line there, even in a conflict, and the arrow keys move it by a year" {
   tab = open_tab("/")
-  press_scene(tab, "A later shell")
+  press_scene(tab, "A later shell", passage: "asking")
   tab.hover(field())
   tab.point_at(field(), across(tab, 1299), 200.0)
   tab.pointer_down()
@@ -305,9 +297,7 @@ test "a press brings the line there, even in a conflict, and the arrow keys move
 }
 
 test "a finger drags the line only by taking hold of it, and an interrupted drag puts it back" {
-  tab = open_blank_tab()
-  tab.add_touch_screen()
-  tab.visit("/")
+  tab = open_touch_screen()
   tab.resize(390, 800)
   tab.hover(field())
   tab.finger_down(field(), across(tab, 1450), 200.0)
@@ -330,7 +320,7 @@ test "the line stands at its year on every strip, and nothing else moves or over
   set_time_limit(120s)
   tab = open_tab("/")
   tab.resize(each(320, 660, 1000), 800)
-  press_scene(tab, "Down a burrow")
+  press_scene(tab, "Down a burrow", passage: "asking")
   height = tab.bounding_box(css("#asking")).height
   for at in [1200, 1295, 1395, 1500] {
     set_year(tab, at)
@@ -354,7 +344,7 @@ test "a button stays under the finger, though pressing it changes the height of 
   tab.hover(css("#asking .choices"))
   before = tab.bounding_box(css("#asking .choices")).y
   for title in ["A later shell", "Down a burrow", "Left on top"] {
-    press_scene(tab, title)
+    press_scene(tab, title, passage: "asking")
     wait(50ms)
     expect tab.bounding_box(css("#asking .choices")).y.is_near(before, 1.0)
   }

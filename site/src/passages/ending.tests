@@ -1,4 +1,5 @@
 import test_tabs { BrowserTab, css, open_tab }
+import ../reader { carry_by_keys, press_scene }
 import ../rules/midden { Find, Sample }
 
 with test_tabs
@@ -6,11 +7,17 @@ with test_tabs
 const answer = "In the undisturbed trench, very likely in AD 1326–1353"
 const no_answer = "No dates fit the order that the crab left, so that trench gives no answer."
 
-fn press_scene(tab: BrowserTab, title: Str) { tab.click(css("#stray button", text: title)) }
-
 // All that's said from under the heading down to the answer.
 fn conclusion(tab: BrowserTab) -> List<Text> {
   tab.texts(css("#ending > h2 ~ :is(.answer, :has(~ .answer))"))
+}
+
+test "the ending gives the candlenut's years in the undisturbed trench, whatever the crab did" {
+  tab = open_tab("/")
+  press_scene(tab, "A later shell")
+  expect tab.texts(css(".answer")) == [answer]
+  expect tab.has_text(css(".reason"), "alone said AD 1277–1298, 1328–1352 or 1384–1405.")
+  expect tab.has_text(css(".reason"), "down to 28 years")
 }
 
 test "the answer says whose it is, and a conflict is owned up to above it" {
@@ -36,8 +43,7 @@ test "the sentence about the crab comes at 867, where strain turns into a confli
 test "the sentence about the crab follows a held sample" {
   tab = open_tab("/")
   tab.type("Stray shell’s lab result", "840")
-  tab.press_in("Move Stray shell", "space")
-  tab.press("down")
+  carry_by_keys(tab, :stray, 1)
   expect conclusion(tab) == [no_answer, answer]
   tab.press("escape")
   expect conclusion(tab) == [answer]

@@ -1,5 +1,8 @@
 import random
-import test_tabs { BrowserTab, css, open_blank_tab, open_tab, wait }
+import test_tabs { BrowserTab, css, open_tab, wait }
+import ../reader {
+  carry_by_keys, carry_shell_by_mouse, move_by_keys, open_touch_screen, press_scene,
+}
 import ../rules/trench_checks
 
 with test_tabs
@@ -16,9 +19,6 @@ fn pushes(tab: BrowserTab) -> List<Text> {
   )
 }
 
-// The next passage has the same buttons.
-fn scene_button(title: Str) -> Text { css("#stray button", text: title) }
-
 fn heading(tab: BrowserTab) -> Text { tab.texts(css(".verdict h3")).join("") }
 
 const undisturbed_ranges: List<Text> = [
@@ -34,7 +34,7 @@ test "on top, the stray shell agrees with the layers" {
 
 test "down a burrow, it strains the sequence and pushes the other dates later" {
   tab = open_tab("/")
-  tab.click(scene_button("Down a burrow"))
+  press_scene(tab, "Down a burrow")
   expect heading(tab) == "The order holds, but only under strain"
   expect ranges(tab) == [
     "AD 1396–1413", "AD 1392–1399", "AD 1391–1398", "AD 1391–1397", "AD 1354–1381", "AD 1300–1325",
@@ -53,8 +53,7 @@ test "down a burrow, it strains the sequence and pushes the other dates later" {
 
 test "halfway down, it pushes the layers under it earlier" {
   tab = open_tab("/")
-  tab.press_in("Move Stray shell", "space")
-  for key in ["down", "down", "space"] { tab.press(key) }
+  move_by_keys(tab, :stray, 2)
   expect ranges(tab)[3] == "AD 1286–1304 or 1324–1327"
   expect tab.texts(css("#stray .shift")) == ["Pushed 43 years earlier", "Pushed 19 years earlier"]
 }
@@ -91,7 +90,7 @@ test "a conflict is reported with its reason, and nothing combined is written or
   tab = open_tab("/")
   combined = css("#stray .combined, #stray .years:not(.alone), #stray .shift")
   expect tab.count(combined) == 12
-  tab.click(scene_button("A later shell"))
+  press_scene(tab, "A later shell")
   expect heading(tab) == "Conflict: no dates fit this order"
   expect tab.has_text(
     css(".verdict"),
@@ -104,7 +103,7 @@ test "a conflict is reported with its reason, and nothing combined is written or
 
 test "setting the shell aside ends the conflict, and using it again brings that back" {
   tab = open_tab("/")
-  tab.click(scene_button("A later shell"))
+  press_scene(tab, "A later shell")
   tab.click("Use Stray shell")
   expect heading(tab) == "The layers and the lab agree"
   expect ranges(tab)[..5] == undisturbed_ranges and tab.is_visible("Set aside")
@@ -114,10 +113,10 @@ test "setting the shell aside ends the conflict, and using it again brings that 
 
 test "a shell that's old enough belongs at the bottom, and not on top" {
   tab = open_tab("/")
-  tab.click(scene_button("Down a burrow"))
+  press_scene(tab, "Down a burrow")
   tab.type("Stray shell’s lab result", "1170")
   expect heading(tab) == "The layers and the lab agree"
-  tab.click(scene_button("Left on top"))
+  press_scene(tab, "Left on top")
   expect tab.value("Stray shell’s lab result") == "910"
   tab.type("Stray shell’s lab result", "1170")
   expect heading(tab) == "The order holds, but only under strain"
@@ -127,7 +126,7 @@ test "with every sample set aside there's no order, until a scene puts them back
   tab = open_tab("/")
   for sample in Sample.all { tab.click("Use {sample.title}") }
   expect heading(tab) == "There is no order to use" and tab.count(css("#stray .combined")) == 0
-  tab.click(scene_button("Left on top"))
+  press_scene(tab, "Left on top")
   expect tab.count(css("#stray .combined")) == 6
 }
 
@@ -142,11 +141,7 @@ test "it takes two samples in use to make an order" {
 test "the shell can be dragged down a layer" {
   tab = open_tab("/")
   shell = css("#stray .layer-stray .soil")
-  tab.hover(css("#stray .layer-pearl .soil"))
-  tab.point_at(shell, 60.0, 30.0)
-  tab.pointer_down()
-  tab.point_at(css("#stray .layers"), 60.0, 80.0)
-  tab.point_at(css("#stray .layers"), 60.0, 135.0)
+  carry_shell_by_mouse(tab)
 
   // While it's held, the shell is still in sight and the dates have already changed.
   wait(1s)
@@ -177,9 +172,7 @@ test "a shell that's dragged steadily to the bottom stays there, though the rows
 
 test "a finger moves a sample by resting on it and sliding, or by two taps" {
   set_time_limit(120s)
-  tab = open_blank_tab()
-  tab.add_touch_screen()
-  tab.visit("/")
+  tab = open_touch_screen()
   tab.resize(390, 1100)
   tab.hover(css("#asking h2"))
   tab.finger_down(css("#stray .layer-stray .soil"), 20.0, 50.0)
@@ -204,7 +197,7 @@ test "no row changes its height while a sample is held, whatever the window and 
   tab = open_tab("/")
   tab.resize(each(320, 390, 660, 1000), 1100)
   for scene in Scene.all {
-    tab.click(scene_button(scene.title))
+    press_scene(tab, scene.title)
     before = row_heights(tab)
     tab.press_in("Move Stray shell", "space")
     for _ in 0..5 {
@@ -235,11 +228,9 @@ test "a second click in the same spot brings back a sample that the first set as
 
 test "a box stays under the finger as it ends a conflict, and as it brings it back" {
   set_time_limit(120s)
-  tab = open_blank_tab()
-  tab.add_touch_screen()
-  tab.visit("/")
+  tab = open_touch_screen()
   tab.resize(each(320, 390), 800)
-  tab.click(scene_button("A later shell"))
+  press_scene(tab, "A later shell")
   tab.hover("Use Stray shell")
   before = tab.bounding_box("Use Stray shell")
   for verdict in ["The layers and the lab agree", "Conflict: no dates fit this order"] {
@@ -253,25 +244,13 @@ test "a box stays under the finger as it ends a conflict, and as it brings it ba
 
 test "the keys move a sample too, and Escape leaves it where it was" {
   tab = open_tab("/")
-  tab.press_in("Move Stray shell", "space")
-  tab.press("down")
+  carry_by_keys(tab, :stray, 1)
   expect heading(tab) == "The order holds, but only under strain"
   tab.press("escape")
   expect order_shown(tab)[0] == "Stray shell" and heading(tab) == "The layers and the lab agree"
 
-  tab.press_in("Move Stray shell", "space")
-  for _ in 0..5 { tab.press("down") }
-  tab.press("space")
+  move_by_keys(tab, :stray, 5)
   expect order_shown(tab)[5] == "Stray shell" and ranges(tab)[4] == "AD 1354–1381"
-}
-
-fn move_by_keys(tab: BrowserTab, sample: Sample, places: Int) {
-  tab.press_in("Move {sample.title}", "space")
-  for _ in 0..places.abs() {
-    tab.press(if places > 0 { "down" } else { "up" })
-  }
-
-  tab.press("space")
 }
 
 test "a conflict that takes four samples names them all, and no others" {
@@ -301,7 +280,7 @@ const stray_is_way_out = "Setting aside the stray shell would end the conflict."
 
 test "a later shell clashes with four samples, and is the one way out" {
   tab = open_tab("/")
-  tab.click(scene_button("A later shell"))
+  press_scene(tab, "A later shell")
   expect tab.texts(css(".verdict p")) == [
     "The lab’s results put the stray shell in AD 1421 at the earliest, yet it lies under the burnt coconut, from AD 1418 at the latest. So there is no combined estimate. Setting aside the stray shell would end the conflict.",
   ]
@@ -322,7 +301,7 @@ test "a later shell clashes with four samples, and is the one way out" {
 test "a conflict follows the slider, until it turns into strain at 868" {
   set_time_limit(120s)
   tab = open_tab("/")
-  tab.click(scene_button("A later shell"))
+  press_scene(tab, "A later shell")
   for lab_age in 849..=867 {
     tab.type("Stray shell’s lab result", "{lab_age}")
     expect last_sentence(tab) == stray_is_way_out
@@ -344,8 +323,7 @@ test "a conflict follows a held sample, and either of two samples can be its way
   move_by_keys(tab, :stray, 1)
   expect last_sentence(tab) == either and marked(tab) == [:stray, :coconut]
 
-  tab.press_in("Move Stray shell", "space")
-  tab.press("down")
+  carry_by_keys(tab, :stray, 1)
   expect last_sentence(tab) == stray_is_way_out and marked(tab) == [:stray, :coconut, :pearl]
 
   tab.press("escape")
