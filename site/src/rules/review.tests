@@ -1,13 +1,10 @@
 // The expected figures come from a separate calculation of the same model, in Python.
 import random
 import ./trench_checks { fault_in, least_age, most_age }
-
-fn with_stray_at_bottom(lab_age: Int) -> List<Find> {
-  midden.trench() + [Find { sample: :stray, lab_age }]
-}
+import ./trenches { with_stray_at_bottom, with_stray_on_top }
 
 test "a stray shell on top fits, and pushes nothing" {
-  rows = review([Sample.stray.as_found()] + midden.trench(), [])
+  rows = review(with_stray_on_top(), [])
   expect rows.all(row => row.standing == :fitting and row.push is none)
 }
 

@@ -1,5 +1,5 @@
 import ./calibration { Measurement }
-import ./histories { SmallStack, all_histories, layers_of }
+import ./histories { SmallStack, all_histories, layers_of, weight_of }
 
 fn reported(layers: [Weights]) -> List<List<(Int, Int)>>? {
   estimates = try combine(layers)
@@ -46,12 +46,7 @@ test "each year gets the weight of the histories that use it" (stack: SmallStack
 
   for layer, estimate in estimates {
     var totals = [0; 5]
-    for history in histories {
-      var product = 1
-      for at, year in history { product *= layers[at][year] }
-      totals[history[layer]] += product
-    }
-
+    for history in histories { totals[history[layer]] += weight_of(history, layers) }
     peak = totals.max() else 0
     for year, total in totals {
       expect (estimate.weights[year] - total * periods.max_weight / peak).abs() <= 1
