@@ -11,10 +11,10 @@ import ./verdict { Standing, Verdict }
 // Within these limits, all of the shell's possible years are on the trench's axis.
 const age_limits = Limits { least: 840, most: 1170 }
 
-table Scene   | title: Str      | is_on_top: Bool | lab_age: Int {
-  undisturbed | "Left on top"   | true            | Sample.stray.lab_age
-  burrow      | "Down a burrow" | false           | Sample.stray.lab_age
-  younger     | "A later shell" | false           | 840
+pub table Scene | title: Str      | is_on_top: Bool | lab_age: Int {
+  undisturbed   | "Left on top"   | true            | Sample.stray.lab_age
+  burrow        | "Down a burrow" | false           | Sample.stray.lab_age
+  younger       | "A later shell" | false           | 840
 }
 
 fn Scene.finds(self) -> List<Find> {
