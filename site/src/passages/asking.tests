@@ -4,6 +4,7 @@ import ../reader {
   carry_by_keys, carry_shell_by_mouse, move_by_keys, open_touch_screen, press_scene,
 }
 import ../rules/midden { Sample }
+import ./stray { badges, heading, pushes, ranges }
 
 with test_tabs
 
@@ -140,17 +141,64 @@ test "a sample that's set aside says so, and has no chance, no hill and no say" 
   expect tab.count(css("#asking .layer-clam .strip path")) == 0
 }
 
+fn pressed_scenes(tab: BrowserTab) -> List<Text> {
+  tab.texts(css("#stray [aria-pressed=true], #asking [aria-pressed=true]"))
+}
+
 test "the crab's buttons act on the one trench, and strain brings a warning" {
   tab = open_tab("/")
   press_scene(tab, "Down a burrow", passage: "asking")
   expect tab.texts(css("#stray h4"))[5] == "Stray shell"
-  expect tab.texts(css("#stray [aria-pressed=true], #asking [aria-pressed=true]"))
-    == ["Down a burrow", "Down a burrow"]
+  expect pressed_scenes(tab) == ["Down a burrow", "Down a burrow"]
   expect_burrow_answers(tab)
 
   tab.click("Use Stray shell")
   expect cautions(tab) == [] and said_of(tab, :candlenut) == "93% before AD 1350"
   expect lengths_shown(tab) == ["123–155 years", "96% chance"]
+}
+
+test "a crab's button shows as pressed, in both passages, exactly while the trench is its own" {
+  tab = open_tab("/")
+  press_scene(tab, "Down a burrow")
+  tab.click("Use Giant clam")
+  expect pressed_scenes(tab) == []
+  tab.click("Use Giant clam")
+  expect pressed_scenes(tab) == ["Down a burrow", "Down a burrow"]
+  tab.type("Stray shell’s lab result", "840")
+  expect pressed_scenes(tab) == ["A later shell", "A later shell"]
+}
+
+test "a move with the stray shell set aside pushes nothing, and leaves the undisturbed trench alone" {
+  tab = open_tab("/")
+  tab.click("Use the layer order")
+  tab.click("Use Stray shell")
+  move_by_keys(tab, :charcoal, -4)
+  expect tab.texts(css("#asking h4"))[1..4] == ["Oven charcoal", "Burnt coconut", "Pearl shell"]
+  expect ranges(tab)[1..4] == ["AD 1354–1381", "AD 1337–1350", "AD 1335–1349"]
+  expect badges(tab) == ["Set aside", "", "Strained", "Strained", "", ""]
+  expect pushes(tab) == ["", "", "", "", "", ""]
+  expect tab.is_visible("From the burnt coconut to the oven charcoal:")
+  expect lengths_shown(tab) == ["8–40 years", "95% chance"]
+  expect tab.texts(css("#layers .layer-candlenut .ranges, .answer strong"))
+    == ["AD 1326–1353", "AD 1326–1353"]
+}
+
+test "a later shell under the clam alone is strained, and the questions are still answered" {
+  tab = open_tab("/")
+  press_scene(tab, "A later shell")
+  for sample in Sample.all {
+    if sample is not :clam | :stray { tab.click("Use {sample.title}") }
+  }
+
+  expect heading(tab) == "The order holds, but only under strain"
+  expect ranges(tab)[3] == "AD 1423–1435" and ranges(tab)[5] == "AD 1421–1433"
+  expect badges(tab)[3] == "Strained" and badges(tab)[5] == "Strained"
+  expect pushes(tab) == ["", "", "", "Pushed 82 years later", "", ""]
+
+  set_year(tab, 1430)
+  choose(tab, :clam, :stray)
+  expect chances(tab) == ["51%", "74%"] and lengths_shown(tab) == ["0–7 years", "96% chance"]
+  expect cautions(tab) == [strain_warning]
 }
 
 test "a conflict has no answers, and what was asked is answered when it ends" {

@@ -35,6 +35,32 @@ test "taking off too much makes the shell too young" with test_tabs {
   expect listed(tab) == ["AD 1433–1460"]
 }
 
+test "the shell and the nut agree within two standard errors, which doubt widens" with test_tabs {
+  agreed = "Now the shell and the nut could be from one meal"
+  tab = open_tab("/")
+  for (taken, doubt, said) in [
+    (343, 0, "The shell looks 57 radiocarbon years older than the nut"),
+    (344, 0, agreed),
+    (456, 0, agreed),
+    (457, 0, "Too far: the shell looks 57 radiocarbon years younger than the nut"),
+    (301, 40, "The shell looks 99 radiocarbon years older than the nut"),
+    (302, 40, agreed),
+  ] {
+    tab.type("Take off for the sea", "{taken}")
+    tab.type("Doubt about that amount", "{doubt}")
+    expect heading(tab) == said
+  }
+}
+
+test "the chart names a correction once its arrow has room for the words" with test_tabs {
+  tab = open_tab("/")
+  labels = css("#seawater .correction span")
+  tab.type("Take off for the sea", "179")
+  expect tab.texts(labels) == []
+  tab.type("Take off for the sea", "180")
+  expect tab.texts(labels) == ["The lab measured 1030", "−180 for the sea"]
+}
+
 test "dragging the band down takes years off, and dragging it up never adds any" with test_tabs {
   tab = open_tab("/")
   field = css("#seawater .field")

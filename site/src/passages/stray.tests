@@ -10,13 +10,17 @@ pub fn ranges(tab: BrowserTab) -> List<Text> { tab.texts(css("#stray .ranges")) 
 
 pub fn order_shown(tab: BrowserTab) -> List<Text> { tab.texts(css("#stray h4")) }
 
-// From the top down.
-fn pushes(tab: BrowserTab) -> List<Text> {
+// One kind of note for each row, from the top down. It's empty if the row has none.
+fn notes(tab: BrowserTab, kind: Str) -> List<Text> {
   List.filled_by(
     6,
-    depth => tab.texts(css("#stray .layers > :nth-child({depth + 1}) .shift")).join(""),
+    depth => tab.texts(css("#stray .layers > :nth-child({depth + 1}) {kind}")).join(""),
   )
 }
+
+pub fn pushes(tab: BrowserTab) -> List<Text> { notes(tab, ".shift") }
+
+pub fn badges(tab: BrowserTab) -> List<Text> { notes(tab, ".badge") }
 
 pub fn heading(tab: BrowserTab) -> Text { tab.texts(css(".verdict h3")).join("") }
 
@@ -99,6 +103,16 @@ test "a shell that's old enough belongs at the bottom, and not on top" {
   expect tab.value("Stray shell’s lab result") == "910"
   tab.type("Stray shell’s lab result", "1170")
   expect heading(tab) == "The order holds, but only under strain"
+}
+
+test "an old shell on top strains the two layers under it, and pushes just those earlier" {
+  tab = open_tab("/")
+  tab.type("Stray shell’s lab result", "1170")
+  expect ranges(tab) == [
+    "AD 1358–1378", "AD 1337–1350", "AD 1335–1348", "AD 1324–1347", "AD 1290–1333", "AD 1251–1275",
+  ]
+  expect badges(tab) == ["Strained", "Strained", "Strained", "", "", ""]
+  expect pushes(tab) == ["", "Pushed 59 years earlier", "Pushed 27 years earlier", "", "", ""]
 }
 
 test "with every sample set aside there's no order, until a scene puts them back" {

@@ -71,6 +71,23 @@ test "a later shell clashes with four samples, and is the one way out" {
   expect marked(tab) == []
 }
 
+test "as samples are set aside, the reason moves down to the highest that still clashes" {
+  tab = open_tab("/")
+  press_scene(tab, "A later shell")
+  tab.click("Use Burnt coconut")
+  tab.click("Use Pearl shell")
+  expect marked(tab) == [:stray, :candlenut, :charcoal] and last_sentence(tab) == stray_is_way_out
+  expect tab.has_text(
+    css(".verdict"),
+    "the stray shell in AD 1421 at the earliest, yet it lies under the candlenut, from AD 1411 at the latest",
+  )
+
+  tab.click("Use Candlenut")
+  expect tab.has_text(css(".verdict"), "the oven charcoal, from AD 1387 at the latest")
+  expect last_sentence(tab)
+    == "Setting aside the oven charcoal or the stray shell would end the conflict."
+}
+
 test "a conflict follows the slider, until it turns into strain at 868" {
   set_time_limit(120s)
   tab = open_tab("/")

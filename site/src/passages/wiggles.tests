@@ -19,6 +19,16 @@ test "the page opens on three periods, with the gaps between them" with test_tab
   expect bars(tab) == ["1277+22", "1328+25", "1384+22"]
 }
 
+test "a single unlikely year keeps two periods apart" with test_tabs {
+  tab = open_tab("/")
+  tab.type("Lab result", "594")
+  expect tab.is_visible("3 separate periods, 73 likely years in all")
+  expect listed(tab) == [
+    "AD 1287–1311", "32% chance", "1 unlikely year", "AD 1313–1341", "36% chance",
+    "53 unlikely years", "AD 1395–1413", "27% chance",
+  ]
+}
+
 test "each place on the curve gives what its name suggests" with test_tabs {
   tab = open_tab("/")
   tab.click("A steep slope")
