@@ -4,6 +4,7 @@ import assert from "node:assert/strict";
 import { withTab } from "./lib/browser.mjs";
 import { colorOf, contrast, pixelsIn } from "./lib/colors.mjs";
 import { inksOfWords, splitElements } from "./lib/paper.mjs";
+import { pressScene } from "./lib/scenes.mjs";
 
 const white = [255, 255, 255], black = [0, 0, 0];
 
@@ -116,7 +117,7 @@ async function* faultsInWords(tab) {
 
 // Brings out the words and marks that a fresh page doesn't have.
 async function usePage(tab, scene) {
-  await tab.click(`#stray .choices button:nth-child(${scene})`);
+  await pressScene(tab, scene);
   await tab.click("#seawater .choices [aria-pressed=false]");
   await tab.click(".method summary");
   await tab.run(async () => {
@@ -160,7 +161,8 @@ await withTab(async tab => {
     await check("On paper", faultsInKeys(tab, white));
   }
 
-  for (const [look, scene] of [["light", 1], ["dark", 2], ["light", 3]]) {
+  const prints = [["light", "Left on top"], ["dark", "Down a burrow"], ["light", "A later shell"]];
+  for (const [look, scene] of prints) {
     await tab.open({ look, width: 1280, media: "print" });
     await usePage(tab, scene);
     await tab.settle();

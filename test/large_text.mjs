@@ -3,6 +3,7 @@
 // from 320 pixels wide and with text of up to 24.
 import assert from "node:assert/strict";
 import { withTab } from "./lib/browser.mjs";
+import { pressScene } from "./lib/scenes.mjs";
 import { unreadableWords } from "./lib/words.mjs";
 
 // Each layout is tightest at its narrow end, which moves with the size of the text. On a touch
@@ -58,8 +59,8 @@ async function* tour(tab) {
     yield "#layers";
   }
 
-  for (const scene of [3, 2, 1]) {
-    await tab.click(`#stray .choices button:nth-child(${scene})`);
+  for (const scene of ["A later shell", "Down a burrow", "Left on top"]) {
+    await pressScene(tab, scene);
     yield "#stray, #asking, #ending";
     yield* sweep(tab, "Before the year", 4, "#asking");
   }

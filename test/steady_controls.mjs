@@ -2,6 +2,7 @@
 // Presses every box, switch and button, and checks that it stays where it is on the screen.
 import assert from "node:assert/strict";
 import { withTab } from "./lib/browser.mjs";
+import { pressScene, scenes } from "./lib/scenes.mjs";
 
 const mostPixels = 2;
 const edges = ["end", "start"];
@@ -14,6 +15,9 @@ const screens = [
 
 // These show the crab's trench along with an end of the page, past which nothing can scroll.
 const tallScreens = [{ width: 980, height: 2400 }, { width: 1000, height: 4000 }];
+
+// How many buttons and switches each passage has, so that a selector can't quietly miss some.
+const controlCounts = { wiggles: 5, seawater: 3, layers: 5, stray: 3, asking: 3 };
 
 // Brings a control to one part of the window, presses it, and gives how far that moved it.
 function press(tab, selector, index, place) {
@@ -31,8 +35,8 @@ function press(tab, selector, index, place) {
 
 // Each box is pressed twice with the others ticked, and then as more and more are unticked.
 async function* boxMoves(tab) {
-  for (const scene of [0, 1, 2]) {
-    await press(tab, "#stray .choices button", scene, "center");
+  for (const scene of scenes) {
+    await pressScene(tab, scene);
     for (let box = 0; box < 6; box++) {
       for (const edge of edges) yield press(tab, ".use input", box, edge);
     }
@@ -47,7 +51,7 @@ async function* otherMoves(tab) {
 
   const selector = ".controls :is(button, [type=checkbox])";
   const count = await tab.run(selector => document.querySelectorAll(selector).length, selector);
-  assert.equal(count, 19);
+  assert.equal(count, Object.values(controlCounts).reduce((total, more) => total + more));
   for (let index = 0; index < count; index++) yield press(tab, selector, index, "center");
 }
 

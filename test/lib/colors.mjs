@@ -11,7 +11,7 @@ export function contrast(one, other) {
 // Reads a computed style such as "rgb(11, 116, 128)".
 export const colorOf = style => style.match(/[\d.]+/g).slice(0, 3).map(Number);
 
-// The color of each pixel in a part of the page that's in the window.
+// The color of each pixel in a part of the page that's in the window, row by row.
 export async function pixelsIn(tab, { x, y, width, height }) {
   const picture = await tab.picture({ x, y, width, height, scale: 1 });
   return tab.run(async picture => {
