@@ -1,6 +1,6 @@
 // How years, chances and measurements are written.
 import ../rules/calibration { Measurement }
-import ../rules/earlier { Chance }
+import ../rules/chances { Chance }
 import ../rules/periods { Period }
 
 pub fn years(period: Period) -> Text {

@@ -1,6 +1,6 @@
 // Compares a measurement with the curve, to weigh each calendar year.
+import ./chances { Chance }
 import ./curve { Curve }
-import ./earlier { Chance }
 import ./periods { Period, Weight, Weights, max_weight }
 
 // A year is ruled out if the curve misses the measurement by more than this many standard errors.

@@ -1,22 +1,9 @@
 // The chance that a layer is earlier than a given year. In every list of layers, the deepest comes
 // first.
+import ./chances { Chance }
 import ./order
 import ./periods { Weights, allows }
 import ./weighing { Shares, whole }
-
-pub type Percent = Int where 0 <= it <= 100
-
-// A chance that only rounds to 0% isn't impossible, and one that rounds to 100% isn't certain.
-pub type Chance = impossible | about(Percent) | certain
-
-// Puts chances in order, from the lowest to the highest.
-pub spec fn rank(chance: Chance) -> Int {
-  match chance {
-    :impossible => -1
-    :about(percent) => percent
-    :certain => 101
-  }
-}
 
 // How a layer's chance is spread over the years. Its `first` and `last` are those of any history,
 // even one that's too unlikely to get a share.

@@ -1,7 +1,8 @@
 // What a trench can be asked: whether a sample was before some year, and how long there was between
 // two samples. Here, as on the page, the top one comes first.
 import ./calibration { Estimate }
-import ./earlier { Chance, Spread, rank }
+import ./chances { Chance, rank }
+import ./earlier { Spread }
 import ./lengths
 import ./midden { Find, Sample, are_dates_of }
 import ./order
