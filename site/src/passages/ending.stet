@@ -4,13 +4,14 @@ import ../parts/words
 import ../rules/curve
 import ../rules/midden
 import ../rules/review
+import ../rules/stack
 import ./stray
 
 pub view Passage() {
   live finds = midden.trench()
   live depth = @finds.find_where(find => find.sample == :candlenut) else panic("no candlenut")
   live alone = @finds[@depth].alone()
-  live in_order = midden.trench_in_order()[@depth]
+  live in_order = stack.trench_in_order()[@depth]
 
   <section id="ending" class="ending dark">
     <h2>"So when was that meal?"</h2>

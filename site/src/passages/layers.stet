@@ -3,6 +3,7 @@ import ../parts/layer { Layer, Trench }
 import ../parts/scrolling
 import ../rules/calibration { Estimate }
 import ../rules/midden
+import ../rules/stack
 import ./guesses
 
 const finds = midden.trench()
@@ -10,7 +11,7 @@ const finds = midden.trench()
 var is_ordered = false
 
 live alone = finds.map(find => find.alone())
-live combined = midden.trench_in_order()
+live combined = stack.trench_in_order()
 
 fn set_ordered(is_ordered: Bool) {
   @is_ordered = is_ordered

@@ -4,6 +4,7 @@ import test_tabs { BrowserTab, css, open_tab }
 import ../reader { move_by_keys }
 import ../rules/midden { Find, Sample }
 import ../rules/review { Row }
+import ../rules/stack
 import ../rules/trenches { with_stray_on_top }
 import ./stray { heading, last_sentence, order_shown }
 
@@ -105,7 +106,7 @@ test "after any moves, ticks and slides, the page shows the rows of the trench t
     expect order_shown(tab) == trench.map(find => Text(find.sample.title))
     for row in rows { expect_shown(tab, row) }
     expect heading(tab).starts_with("Conflict") == rows.any(row => row.standing == :clashing)
-    expect_no_answer_in_conflict(tab, not midden.fits(review.in_use(trench, unticked)))
+    expect_no_answer_in_conflict(tab, not stack.fits(stack.in_use(trench, unticked)))
     _ = headings.add(heading(tab))
   }
 

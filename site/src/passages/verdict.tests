@@ -1,4 +1,5 @@
 import ../rules/midden { Sample }
+import ../rules/stack
 import ../rules/trench_checks { least_age, most_age }
 
 fn possible_years(find: Find) -> List<Int> {
@@ -12,7 +13,7 @@ test "the reason for any two samples' conflict gives years that really are out o
     shell = Find { sample: :stray, lab_age }
     for other in midden.trench() {
       for (upper, lower) in [(shell, other), (other, shell)] {
-        if midden.date([upper, lower]) is :dated(_) { continue }
+        if stack.date([upper, lower]) is :dated(_) { continue }
         conflicts += 1
         (earliest, latest) =
           (possible_years(lower).min() else 0, possible_years(upper).max() else 0)

@@ -1,6 +1,7 @@
 // Finds every sample that has a part in a conflict.
-import ./midden { Find, Sample, can_be_ordered_among }
+import ./midden { Find, Sample }
 import ./periods { Weights }
+import ./stack { can_be_ordered_among }
 import ./weighing { max_layers }
 
 part proofs/clashes
@@ -26,7 +27,7 @@ pub fn clashing_samples(finds: [Find]) -> List<Sample> {
     any find in finds { find.sample == sample }
   }
 
-  layers = midden.deepest_first(finds)
+  layers = stack.deepest_first(finds)
   groups = groups_of(Sample.all)
   var found = List<Sample>()
   for at, group in groups {
@@ -46,12 +47,12 @@ pub fn clashing_samples(finds: [Find]) -> List<Sample> {
 }
 
 fn does_clash(finds: [Find], layers: [Weights], group: [Sample]) -> Bool {
-  proved require midden.are_layers_of(layers, finds), finds.size <= max_layers
+  proved require stack.are_layers_of(layers, finds), finds.size <= max_layers
   claim never panics
   claim result == is_clashing_group(finds, group)
 
-  if midden.fit_among(finds, layers, group) { return false }
-  group.all(member => midden.fit_among(finds, layers, group.filter(sample => sample != member)))
+  if stack.fit_among(finds, layers, group) { return false }
+  group.all(member => stack.fit_among(finds, layers, group.filter(sample => sample != member)))
 }
 
 fn groups_of(samples: [Sample]) -> List<List<Sample>> {

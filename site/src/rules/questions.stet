@@ -4,9 +4,10 @@ import ./calibration { Estimate }
 import ./chances { Chance, rank }
 import ./earlier { Spread }
 import ./lengths
-import ./midden { Find, Sample, are_dates_of }
+import ./midden { Find, Sample }
 import ./order
 import ./periods { Weights, allows, covers, is_likely }
+import ./stack { are_dates_of }
 import ./weighing { max_layers }
 
 part proofs/questions
@@ -14,8 +15,8 @@ part proofs/questions
 // What the finds in use say together. Every answer comes from one of these, and a conflict has
 // none.
 pub type Evidence { pub readonly finds: List<Find>, layers: List<Weights>, spreads: List<Spread> }
-  claim midden.can_be_ordered(@finds)
-  claim midden.are_layers_of(@layers, @finds) and weighing.is_within_limits(@layers)
+  claim stack.can_be_ordered(@finds)
+  claim stack.are_layers_of(@layers, @finds) and weighing.is_within_limits(@layers)
   claim earlier.are_spreads_of(@spreads, @layers)
 
 pub data Interval { deeper: Sample, higher: Sample, lengths: Estimate }
@@ -25,12 +26,12 @@ pub fn evidence_of(finds: [Find], set_aside: [Sample]) -> Evidence? {
 
   spec in_play = finds.filter(find => not set_aside.has(find.sample))
   claim never panics
-  claim (result is not none) == midden.can_be_ordered(in_play)
+  claim (result is not none) == stack.can_be_ordered(in_play)
   claim if result is some(evidence) { evidence.finds == in_play }
 
-  used = finds.filter(find => not set_aside.has(find.sample))
-  layers = midden.deepest_first(used)
-  proof midden.dates_turn_over(used, layers)
+  used = stack.in_use(finds, set_aside)
+  layers = stack.deepest_first(used)
+  proof stack.dates_turn_over(used, layers)
   Evidence { spreads: try earlier.spreads_of(layers), finds: used, layers }
 }
 

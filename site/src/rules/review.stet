@@ -5,6 +5,7 @@ import ./midden { Find, Sample }
 import ./periods
 import ./pushing
 import ./sequence
+import ./stack
 import ./strain
 import ./weighing { max_layers }
 
@@ -27,17 +28,13 @@ pub data Row {
   is_way_out: Bool = false,
 }
 
-pub fn in_use(finds: [Find], set_aside: [Sample]) -> List<Find> {
-  finds.filter(find => not set_aside.has(find.sample))
-}
-
 // The samples that a conflict's reason names.
 spec fn named_in(rows: [Row]) -> List<Sample> {
   rows.filter(row => row.is_in_reason).map(row => row.find.sample)
 }
 
 spec fn fits_without(finds: [Find], sample: Sample) -> Bool {
-  midden.can_be_ordered(finds.filter(find => find.sample != sample))
+  stack.can_be_ordered(finds.filter(find => find.sample != sample))
 }
 
 // Gives each find a row, from the top down.
@@ -45,7 +42,7 @@ pub fn review(finds: [Find], set_aside: [Sample]) -> List<Row> {
   require finds.size <= max_layers
 
   spec in_play = finds.filter(find => not set_aside.has(find.sample))
-  spec fits = midden.can_be_ordered(in_play)
+  spec fits = stack.can_be_ordered(in_play)
   claim never panics
   claim terminates
   claim result.size == finds.size and every depth, row in result { row.find == finds[depth] }
@@ -62,7 +59,7 @@ pub fn review(finds: [Find], set_aside: [Sample]) -> List<Row> {
   }
 
   // The samples in use are dated as if the others weren't there, and each row has its own estimate.
-  claim if midden.date(in_play) is :dated(estimates) {
+  claim if stack.date(in_play) is :dated(estimates) {
     every depth, row in result {
       if row.combined is some(estimate) {
         spec place = finds[..depth].count(find => not set_aside.has(find.sample))
@@ -85,7 +82,7 @@ pub fn review(finds: [Find], set_aside: [Sample]) -> List<Row> {
     if row.combined is some(estimate) {
       estimate.periods.size > 0 and periods.are_separate(estimate.periods) and every year: Int {
         if periods.covers(estimate.periods, year) {
-          periods.is_likely(estimate.weights, year) and midden.is_possible(row.find, year)
+          periods.is_likely(estimate.weights, year) and stack.is_possible(row.find, year)
         }
       }
     }
@@ -98,15 +95,15 @@ pub fn review(finds: [Find], set_aside: [Sample]) -> List<Row> {
 
   // A conflict always has a reason. Its samples can't be in order, but could be without any one.
   claim fits == named_in(result).is_empty()
-  claim fits or not midden.can_be_ordered_among(in_play, named_in(result))
-  claim if midden.are_distinct(in_play) {
+  claim fits or not stack.can_be_ordered_among(in_play, named_in(result))
+  claim if stack.are_distinct(in_play) {
     every blamed in named_in(result) {
-      midden.can_be_ordered_among(in_play, named_in(result).filter(sample => sample != blamed))
+      stack.can_be_ordered_among(in_play, named_in(result).filter(sample => sample != blamed))
     }
   }
 
   // The reason never blames a sample that has no mark.
-  claim if midden.are_distinct(in_play) {
+  claim if stack.are_distinct(in_play) {
     every row in result {
       if row.is_in_reason { row.standing == :clashing }
     }
@@ -117,11 +114,11 @@ pub fn review(finds: [Find], set_aside: [Sample]) -> List<Row> {
     row.is_way_out == (not fits and fits_without(in_play, row.find.sample))
   }
 
-  match midden.date(in_use(finds, set_aside)) {
+  match stack.date(stack.in_use(finds, set_aside)) {
     :dated(estimates) => dated_rows(finds, set_aside, estimates)
     :conflict(clash) => {
       rows = conflict_rows(finds, set_aside, clash)
-      proof midden.same_samples_clash(in_play, clash, named_in(rows))
+      proof stack.same_samples_clash(in_play, clash, named_in(rows))
       rows
     }
   }
@@ -140,7 +137,7 @@ fn conflict_rows(finds: [Find], set_aside: [Sample], clash: [Sample]) -> List<Ro
         and fits_without(finds.filter(find => not set_aside.has(find.sample)), row.find.sample))
   }
 
-  used = in_use(finds, set_aside)
+  used = stack.in_use(finds, set_aside)
   marked = clashes.clashing_samples(used)
   finds.map(find => {
     if set_aside.has(find.sample) { return Row { find, standing: :set_aside } }
@@ -148,14 +145,14 @@ fn conflict_rows(finds: [Find], set_aside: [Sample], clash: [Sample]) -> List<Ro
       find,
       standing: if marked.has(find.sample) { :clashing } else { :undated },
       is_in_reason: clash.has(find.sample),
-      is_way_out: midden.fits(used.filter(other => other.sample != find.sample)),
+      is_way_out: stack.fits(used.filter(other => other.sample != find.sample)),
     }
   })
 }
 
 fn dated_rows(finds: [Find], set_aside: [Sample], estimates: [Estimate]) -> List<Row> {
   left_out = set_aside + [Sample.stray]
-  baseline = midden.date(in_use(finds, left_out))
+  baseline = stack.date(stack.in_use(finds, left_out))
   List.filled_by(finds.size, depth => {
     find = finds[depth]
     if set_aside.has(find.sample) { return Row { find, standing: :set_aside } }
@@ -177,7 +174,7 @@ fn place_of(depth: Size, finds: [Find], set_aside: [Sample]) -> Size {
   claim result == finds[..depth].count(find => not set_aside.has(find.sample))
   claim set_aside.has(finds[depth].sample) or (result < used.size and used[result] == finds[depth])
 
-  in_use(finds[..depth], set_aside).size
+  stack.in_use(finds[..depth], set_aside).size
 }
 
 fn dated_row(find: Find, combined: Estimate, without_stray: read Estimate?) -> Row {

@@ -1,5 +1,5 @@
-// Dates a stack of samples together. In every list of layers, the deepest comes first, and each has
-// a weight for the same number of years.
+// Dates layers together, given just their weights. In every list of layers, the deepest comes
+// first, and each has a weight for the same number of years.
 import ./calibration { Estimate }
 import ./order
 import ./periods { Period, Weight, Weights, covers, is_likely }

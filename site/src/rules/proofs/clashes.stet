@@ -16,7 +16,7 @@ proof fn same_group_clashes(finds: [Find], group: [Sample], relisted: [Sample]) 
   require every sample: Sample { group.has(sample) == relisted.has(sample) }
   claim if is_clashing_group(finds, group) { is_clashing_group(finds, relisted) }
 
-  midden.same_samples_clash(finds, group, relisted)
+  stack.same_samples_clash(finds, group, relisted)
 }
 
 // If a member weren't in the trench, any dates for the rest of its group would do for all of it.

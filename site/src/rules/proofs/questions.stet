@@ -3,7 +3,7 @@
 part of questions
 
 proof fn histories_turn_over(finds: [Find], layers: [Weights]) {
-  require midden.are_layers_of(layers, finds), finds.size <= max_layers
+  require stack.are_layers_of(layers, finds), finds.size <= max_layers
   claim every years: List<Int> {
     if order.is_history(layers, years) { are_dates_of(finds, years.reversed()) }
   }
@@ -14,9 +14,9 @@ proof fn histories_turn_over(finds: [Find], layers: [Weights]) {
 }
 
 proof fn years_turn_over(finds: [Find], layers: [Weights], depth: Int) {
-  require midden.are_layers_of(layers, finds), 0 <= depth < finds.size <= max_layers
+  require stack.are_layers_of(layers, finds), 0 <= depth < finds.size <= max_layers
   claim every year: Int {
-    order.can_be(layers, finds.size - 1 - depth, year) == midden.can_be(finds, depth, year)
+    order.can_be(layers, finds.size - 1 - depth, year) == stack.can_be(finds, depth, year)
   }
 
   claim every years: List<Int> {
@@ -27,7 +27,7 @@ proof fn years_turn_over(finds: [Find], layers: [Weights], depth: Int) {
 }
 
 proof fn lengths_turn_over(finds: [Find], layers: [Weights], deeper: Int, higher: Int) {
-  require midden.are_layers_of(layers, finds), 0 <= higher < deeper < finds.size <= max_layers
+  require stack.are_layers_of(layers, finds), 0 <= higher < deeper < finds.size <= max_layers
   claim every length: Int {
     lengths.can_be_apart(layers, finds.size - 1 - deeper, finds.size - 1 - higher, length)
       == can_be_apart(finds, deeper, higher, length)

@@ -1,6 +1,6 @@
 // The page lists its finds from the top down, and the sequence's claims are about layers from the
 // deepest up. These lemmas carry them over.
-part of midden
+part of stack
 
 pub spec fn are_layers_of(layers: [Weights], finds: [Find]) -> Bool {
   layers.size == finds.size and every depth, find in finds {
