@@ -57,7 +57,7 @@ fn method_note(tab: BrowserTab) -> Text {
 test "the note on the method owns up to the range that holds the least" {
   under: List<Sample> = [:clam, :pearl, :candlenut, :charcoal, :coconut]
   finds = [Find { sample: :stray, lab_age: 1104 }] + under.map(sample => sample.as_found())
-  :dated(estimates) = stack.date(finds) else panic("a conflict")
+  estimates = stack.date(finds) else panic("a conflict")
   pearl = estimates[2]
   held = pearl.periods.sum(period => pearl.weights[period.first..period.last + 1].sum())
   expect 1000 * held / pearl.weights.sum() == 927

@@ -13,7 +13,7 @@ test "the reason for any two samples' conflict gives years that really are out o
     shell = Find { sample: :stray, lab_age }
     for other in midden.trench() {
       for (upper, lower) in [(shell, other), (other, shell)] {
-        if stack.date([upper, lower]) is :dated(_) { continue }
+        if stack.date([upper, lower]) is not none { continue }
         conflicts += 1
         (earliest, latest) =
           (possible_years(lower).min() else 0, possible_years(upper).max() else 0)

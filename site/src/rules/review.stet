@@ -1,6 +1,6 @@
 // Judges a trench that may have been disturbed, sample by sample.
 import ./calibration { Estimate }
-import ./clashes
+import ./clashes { Conflict }
 import ./midden { Find, Sample }
 import ./periods
 import ./pushing
@@ -33,10 +33,6 @@ spec fn named_in(rows: [Row]) -> List<Sample> {
   rows.filter(row => row.is_in_reason).map(row => row.find.sample)
 }
 
-spec fn fits_without(finds: [Find], sample: Sample) -> Bool {
-  stack.can_be_ordered(finds.filter(find => find.sample != sample))
-}
-
 // Gives each find a row, from the top down.
 pub fn review(finds: [Find], set_aside: [Sample]) -> List<Row> {
   require finds.size <= max_layers
@@ -59,7 +55,7 @@ pub fn review(finds: [Find], set_aside: [Sample]) -> List<Row> {
   }
 
   // The samples in use are dated as if the others weren't there, and each row has its own estimate.
-  claim if stack.date(in_play) is :dated(estimates) {
+  claim if stack.date(in_play) is some(estimates) {
     every depth, row in result {
       if row.combined is some(estimate) {
         spec place = finds[..depth].count(find => not set_aside.has(find.sample))
@@ -95,57 +91,44 @@ pub fn review(finds: [Find], set_aside: [Sample]) -> List<Row> {
 
   // A conflict always has a reason. Its samples can't be in order, but could be without any one.
   claim fits == named_in(result).is_empty()
-  claim fits or not stack.can_be_ordered_among(in_play, named_in(result))
-  claim if stack.are_distinct(in_play) {
-    every blamed in named_in(result) {
-      stack.can_be_ordered_among(in_play, named_in(result).filter(sample => sample != blamed))
-    }
+  claim fits or not clashes.can_be_ordered_among(in_play, named_in(result))
+  claim every blamed in named_in(result) {
+    clashes.can_be_ordered_among(in_play, named_in(result).filter(sample => sample != blamed))
   }
 
   // The reason never blames a sample that has no mark.
-  claim if stack.are_distinct(in_play) {
-    every row in result {
-      if row.is_in_reason { row.standing == :clashing }
-    }
+  claim every row in result {
+    if row.is_in_reason { row.standing == :clashing }
   }
 
   // Setting aside a way out ends the conflict, and setting aside any other sample doesn't.
   claim every row in result {
-    row.is_way_out == (not fits and fits_without(in_play, row.find.sample))
-  }
-
-  match stack.date(stack.in_use(finds, set_aside)) {
-    :dated(estimates) => dated_rows(finds, set_aside, estimates)
-    :conflict(clash) => {
-      rows = conflict_rows(finds, set_aside, clash)
-      proof stack.same_samples_clash(in_play, clash, named_in(rows))
-      rows
-    }
-  }
-}
-
-fn conflict_rows(finds: [Find], set_aside: [Sample], clash: [Sample]) -> List<Row> {
-  proved require every sample in clash {
-    not set_aside.has(sample) and any find in finds { find.sample == sample }
-  }
-
-  claim every sample in clash { named_in(result).has(sample) }
-  claim every sample in named_in(result) { clash.has(sample) }
-  claim every row in result {
-    row.is_way_out
-      == (row.standing != :set_aside
-        and fits_without(finds.filter(find => not set_aside.has(find.sample)), row.find.sample))
+    row.is_way_out == (not fits and clashes.fits_without(in_play, row.find.sample))
   }
 
   used = stack.in_use(finds, set_aside)
-  marked = clashes.clashing_samples(used)
+  if stack.date(used) is some(estimates) { return dated_rows(finds, set_aside, estimates) }
+  conflict = clashes.conflict_in(used)
+  rows = conflict_rows(finds, set_aside, conflict)
+  proof clashes.same_samples_clash(in_play, conflict.reason, named_in(rows))
+  rows
+}
+
+fn conflict_rows(finds: [Find], set_aside: [Sample], conflict: Conflict) -> List<Row> {
+  proved require every sample in conflict.reason {
+    not set_aside.has(sample) and any find in finds { find.sample == sample }
+  }
+
+  claim every sample in conflict.reason { named_in(result).has(sample) }
+  claim every sample in named_in(result) { conflict.reason.has(sample) }
+
   finds.map(find => {
     if set_aside.has(find.sample) { return Row { find, standing: :set_aside } }
     Row {
       find,
-      standing: if marked.has(find.sample) { :clashing } else { :undated },
-      is_in_reason: clash.has(find.sample),
-      is_way_out: stack.fits(used.filter(other => other.sample != find.sample)),
+      standing: if conflict.marked.has(find.sample) { :clashing } else { :undated },
+      is_in_reason: conflict.reason.has(find.sample),
+      is_way_out: conflict.ways_out.has(find.sample),
     }
   })
 }
@@ -157,7 +140,7 @@ fn dated_rows(finds: [Find], set_aside: [Sample], estimates: [Estimate]) -> List
     find = finds[depth]
     if set_aside.has(find.sample) { return Row { find, standing: :set_aside } }
     combined = estimates[place_of(depth, finds, set_aside)]
-    if find.sample != :stray and baseline is :dated(before) {
+    if find.sample != :stray and baseline is some(before) {
       return dated_row(find, combined, before[place_of(depth, finds, left_out)])
     }
 

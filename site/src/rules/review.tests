@@ -34,7 +34,7 @@ test "a conflict leaves every sample without a combined estimate" {
 
 test "a sample that's set aside has no say, and the rest keep their own estimates" {
   rows = review(with_stray_at_bottom(840), [:stray, :pearl])
-  :dated(estimates) = stack.date(stack.in_use(midden.trench(), [:pearl])) else panic("a conflict")
+  estimates = stack.date(stack.in_use(midden.trench(), [:pearl])) else panic("a conflict")
   expect rows.filter_map(row => row.combined) == estimates
   expect rows.map(row => row.combined is none) == [false, true, false, false, false, true]
 }
@@ -59,7 +59,7 @@ test "every sample can be set aside" {
 test "two finds that are alike each get the estimate for their own depth" {
   nut = Sample.candlenut.as_found()
   finds = [nut, Sample.pearl.as_found(), nut]
-  :dated(estimates) = stack.date(finds) else panic("a conflict")
+  estimates = stack.date(finds) else panic("a conflict")
   expect review(finds, []).filter_map(row => row.combined?.periods)
     == estimates.map(it => it.periods)
   expect_sound(finds, [])

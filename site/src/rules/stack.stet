@@ -6,13 +6,9 @@ import ./midden { Find, Sample }
 import ./order
 import ./periods { Weights, covers, is_likely }
 import ./sequence
-import ./strain
 import ./weighing { max_layers }
 
 part proofs/stack
-
-// A conflict holds one clashing group, from the top down, and has no room for an estimate.
-pub type Dating = dated(List<Estimate>) | conflict(List<Sample>)
 
 pub fn in_use(finds: [Find], set_aside: [Sample]) -> List<Find> {
   finds.filter(find => not set_aside.has(find.sample))
@@ -58,28 +54,6 @@ pub spec fn is_likely_in_order(estimates: [Estimate], depth: Int, year: Int) -> 
   any years: List<Int> { are_likely_dates(estimates, years) and years[depth] == year }
 }
 
-// Like `are_dates_of`, but only the finds of the chosen samples count.
-pub spec fn are_dates_among(finds: [Find], chosen: [Sample], years: [Int]) -> Bool {
-  years.size == finds.size and every deeper, find in finds {
-    if chosen.has(find.sample) {
-      is_possible(find, years[deeper]) and every higher in 0..deeper {
-        if chosen.has(finds[higher].sample) { years[deeper] <= years[higher] }
-      }
-    }
-  }
-}
-
-pub spec fn can_be_ordered_among(finds: [Find], chosen: [Sample]) -> Bool {
-  any years: List<Int> { are_dates_among(finds, chosen, years) }
-}
-
-// No sample is listed twice.
-pub spec fn are_distinct(finds: [Find]) -> Bool {
-  every deeper in 0..finds.size {
-    every higher in 0..deeper { finds[deeper].sample != finds[higher].sample }
-  }
-}
-
 pub fn deepest_first(finds: [Find]) -> List<Weights> {
   require finds.size <= max_layers
 
@@ -99,34 +73,16 @@ pub fn fits(finds: [Find]) -> Bool {
 
   layers = deepest_first(finds)
   proof dates_turn_over(finds, layers)
-  strain.fits(layers)
+  order.earliest_history(layers) is not none
 }
 
-// The same for just the chosen samples. It's given `deepest_first(finds)`, so that many choices can
-// be tried without weighing the years again.
-pub fn fit_among(finds: [Find], layers: [Weights], chosen: [Sample]) -> Bool {
-  proved require are_layers_of(layers, finds), finds.size <= max_layers
-  claim never panics
-  claim result == can_be_ordered_among(finds, chosen)
-
-  var positions = List<Int>()
-  for layer in 0..finds.size {
-    invariant strain.are_positions(positions, layer)
-
-    if chosen.has(finds[finds.size - 1 - layer].sample) { positions.push(layer) }
-  }
-
-  proof same_choice_turns_over(finds, layers, positions, chosen)
-  strain.fit_alone(layers, positions)
-}
-
-// Dates finds that are listed from the top down, and gives their estimates in the same order.
-pub fn date(finds: [Find]) -> Dating {
+// The finds' estimates, in their own order, or none if there's a conflict. clashes.stet says why.
+pub fn date(finds: [Find]) -> List<Estimate>? {
   require finds.size <= max_layers
 
   claim never panics
-  claim (result is :dated(_)) == can_be_ordered(finds)
-  claim if result is :dated(estimates) {
+  claim (result is not none) == can_be_ordered(finds)
+  claim if result is some(estimates) {
     estimates.size == finds.size and every deeper in 0..estimates.size {
       every higher in 0..deeper {
         sequence.is_no_younger(estimates[deeper].periods, estimates[higher].periods)
@@ -134,16 +90,16 @@ pub fn date(finds: [Find]) -> Dating {
     }
   }
 
-  claim if result is :dated(estimates) {
+  claim if result is some(estimates) {
     every estimate in estimates { estimate.weights.size == curve.last_year + 1 }
   }
 
-  claim if result is :dated(estimates) {
+  claim if result is some(estimates) {
     every estimate in estimates { estimate.weights.sum() > 0 }
   }
 
   // No period spans an unlikely year, or one that the find's measurement or its depth rules out.
-  claim if result is :dated(estimates) {
+  claim if result is some(estimates) {
     every depth, estimate in estimates {
       estimate.periods.size > 0 and periods.are_separate(estimate.periods) and every year: Int {
         if covers(estimate.periods, year) {
@@ -154,7 +110,7 @@ pub fn date(finds: [Find]) -> Dating {
   }
 
   // No likely year is dropped unless the likely years of the other finds leave no room for it.
-  claim if result is :dated(estimates) {
+  claim if result is some(estimates) {
     every depth, estimate in estimates {
       every year: Int {
         covers(estimate.periods, year) == is_likely_in_order(estimates, depth, year)
@@ -162,36 +118,15 @@ pub fn date(finds: [Find]) -> Dating {
     }
   }
 
-  // The samples that a conflict names can't be put in order, even if the rest are ignored.
-  claim if result is :conflict(clash) {
-    not clash.is_empty() and not can_be_ordered_among(finds, clash) and every sample in clash {
-      any find in finds { find.sample == sample }
-    }
-  }
-
-  // No sample is named without cause: if it were set aside, the others that are named would fit.
-  claim if result is :conflict(clash) and are_distinct(finds) {
-    every blamed in clash {
-      can_be_ordered_among(finds, clash.filter(sample => sample != blamed))
-    }
-  }
-
   layers = deepest_first(finds)
   proof dates_turn_over(finds, layers)
-  if sequence.combine(layers) is some(estimates) {
-    proof likely_dates_turn_over(estimates, estimates.reversed())
-    return :dated(estimates.reversed())
-  }
-
-  clash = strain.clashing_layers(layers)
-  samples = clash.reversed().map(layer => finds[finds.size - 1 - layer].sample)
-  proof clash_turns_over(finds, layers, clash, samples)
-  :conflict(samples)
+  estimates = try sequence.combine(layers)
+  proof likely_dates_turn_over(estimates, estimates.reversed())
+  estimates.reversed()
 }
 
 pub fn trench_in_order() -> List<Estimate> {
-  claim date(midden.trench()) == :dated(result)
+  claim date(midden.trench()) == some(result)
 
-  :dated(estimates) = date(midden.trench()) else panic("the undisturbed trench has a conflict")
-  estimates
+  date(midden.trench()) else panic("the undisturbed trench has a conflict")
 }

@@ -1,7 +1,7 @@
 // The expected years come from a separate calculation of the same model, in Python.
 
 fn reported(finds: [Find]) -> List<Text> {
-  :dated(estimates) = date(finds) else return ["conflict"]
+  estimates = date(finds) else return ["conflict"]
   estimates.map(estimate => estimate.periods.map(it => "{it.first}-{it.last}").join(" "))
 }
 
@@ -9,14 +9,6 @@ test "every sample has several periods alone, and one in the trench's order" {
   expect midden.trench().map(find => find.alone().periods.size) == [3, 2, 3, 2, 2]
   expect reported(midden.trench())
     == ["1392-1413", "1347-1390", "1326-1353", "1293-1333", "1251-1275"]
-}
-
-test "a conflict names its samples from the top down" {
-  finds = midden.trench() + [Find { sample: :stray, lab_age: 840 }]
-
-  // The stray shell clashes with all but the clam. Just one group is given as the reason.
-  expect date(finds) == :conflict([:coconut, :stray])
-  expect date(finds[1..]) == :conflict([:pearl, :stray])
 }
 
 fn orders(finds: [Find]) -> List<List<Find>> {
@@ -28,7 +20,7 @@ test "in every order of the six samples, the ranges hold nearly 95% or there's a
   set_time_limit(120s)
   var conflicts = 0
   for finds in orders(Sample.all.map(sample => sample.as_found())) {
-    :dated(estimates) = date(finds) else {
+    estimates = date(finds) else {
       conflicts += 1
       continue
     }

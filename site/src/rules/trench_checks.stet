@@ -101,7 +101,7 @@ fn fault_in_dates(rows: [Row]) -> Text? {
 
 fn fault_in_pushes(rows: [Row]) -> Text? {
   others = rows.filter(row => row.find.sample != :stray)
-  :dated(before) = stack.date(others.map(row => row.find)) else return "the stray shell is needed"
+  before = stack.date(others.map(row => row.find)) else return "the stray shell is needed"
   for depth, row in others {
     name = row.find.sample.title
     after = row.combined else return "{name} has no estimate"
