@@ -106,9 +106,11 @@ pub fn review(finds: [Find], set_aside: [Sample]) -> List<Row> {
     row.is_way_out == (not fits and clashes.fits_without(in_play, row.find.sample))
   }
 
-  used = stack.in_use(finds, set_aside)
-  if stack.date(used) is some(estimates) { return dated_rows(finds, set_aside, estimates) }
-  conflict = clashes.conflict_in(used)
+  if date_by_depth(finds, set_aside) is some(estimates) {
+    return dated_rows(finds, set_aside, estimates)
+  }
+
+  conflict = clashes.conflict_in(stack.in_use(finds, set_aside))
   rows = conflict_rows(finds, set_aside, conflict)
   proof clashes.same_samples_clash(in_play, conflict.reason, named_in(rows))
   rows
@@ -133,18 +135,31 @@ fn conflict_rows(finds: [Find], set_aside: [Sample], conflict: Conflict) -> List
   })
 }
 
-fn dated_rows(finds: [Find], set_aside: [Sample], estimates: [Estimate]) -> List<Row> {
-  left_out = set_aside + [Sample.stray]
-  baseline = stack.date(stack.in_use(finds, left_out))
-  List.filled_by(finds.size, depth => {
-    find = finds[depth]
-    if set_aside.has(find.sample) { return Row { find, standing: :set_aside } }
-    combined = estimates[place_of(depth, finds, set_aside)]
-    if find.sample != :stray and baseline is some(before) {
-      return dated_row(find, combined, before[place_of(depth, finds, left_out)])
-    }
+// Dates the finds in use, and gives an estimate for each depth of the whole trench, or none where
+// the find is set aside. In a conflict there's no list.
+fn date_by_depth(finds: [Find], set_aside: [Sample]) -> List<Estimate?>? {
+  spread_out(try stack.date(stack.in_use(finds, set_aside)), finds, set_aside)
+}
 
-    dated_row(find, combined, none)
+// A stack's estimates skip the finds that are set aside. This puts each at its own find's depth.
+fn spread_out(estimates: [Estimate], finds: [Find], set_aside: [Sample]) -> List<Estimate?> {
+  spec in_play = finds.filter(find => not set_aside.has(find.sample))
+
+  require estimates.size == finds.count(find => not set_aside.has(find.sample))
+
+  claim never panics
+  claim result.size == finds.size
+  claim every depth, find in finds { (result[depth] is none) == set_aside.has(find.sample) }
+  claim every depth, find in finds {
+    if result[depth] is some(estimate) {
+      spec place = finds[..depth].count(above => not set_aside.has(above.sample))
+      place < in_play.size and in_play[place] == find and estimates[place] == estimate
+    }
+  }
+
+  List.filled_by(finds.size, depth => {
+    if set_aside.has(finds[depth].sample) { return none }
+    estimates[place_of(depth, finds, set_aside)]
   })
 }
 
@@ -158,6 +173,15 @@ fn place_of(depth: Size, finds: [Find], set_aside: [Sample]) -> Size {
   claim set_aside.has(finds[depth].sample) or (result < used.size and used[result] == finds[depth])
 
   stack.in_use(finds[..depth], set_aside).size
+}
+
+fn dated_rows(finds: [Find], set_aside: [Sample], estimates: [Estimate?]) -> List<Row> {
+  without_stray = date_by_depth(finds, set_aside + [Sample.stray])
+  List.filled_by(finds.size, depth => {
+    find = finds[depth]
+    combined = estimates[depth] else return Row { find, standing: :set_aside }
+    dated_row(find, combined, if without_stray is some(before) { before[depth] } else { none })
+  })
 }
 
 fn dated_row(find: Find, combined: Estimate, without_stray: read Estimate?) -> Row {
