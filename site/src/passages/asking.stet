@@ -1,5 +1,6 @@
 // The fifth passage, in which the reader puts two questions to the crab's trench.
 import icons { Icon }
+import ../parts/crab_trench
 import ../parts/drag_field { DragField }
 import ../parts/layer { BareLayer, Key, Trench }
 import ../parts/period_list { PeriodList }
@@ -11,7 +12,6 @@ import ../parts/words
 import ../rules/midden { Sample }
 import ../rules/questions { Interval }
 import ../rules/review { Row }
-import ./stray
 import ./verdict { Badge }
 
 const year_limits = Limits { least: layer.years.low, most: layer.years.high }
@@ -21,7 +21,7 @@ var year = 1350
 var one = Sample.coconut
 var other = Sample.charcoal
 
-live evidence = questions.evidence_of(stray.shown_finds, stray.set_aside)
+live evidence = questions.evidence_of(crab_trench.shown_finds, crab_trench.set_aside)
 live interval = @evidence?.interval(@one, @other)
 
 pub view Passage() {
@@ -37,7 +37,7 @@ pub view Passage() {
       <p class="prompt">"Drag the line across the trench. Then choose two samples."</p>
     </div>
     <div class="controls">
-      <stray.Scenes on.show={scrolling.stay_in_place("#asking")}/>
+      <crab_trench.Scenes on.show={scrolling.stay_in_place("#asking")}/>
       <Slider
         label="Before the year"
         shown="AD {@year}"
@@ -55,7 +55,9 @@ pub view Passage() {
         }
         <div class="crossed">
           <ul class="layers" aria-label="Chances, from the top down">
-            for row in stray.shown_rows key row.find.sample { <li><ChanceRow row={row}/></li> }
+            for row in crab_trench.shown_rows key row.find.sample {
+              <li><ChanceRow row={row}/></li>
+            }
           </ul>
           <YearLine/>
         </div>
@@ -69,7 +71,7 @@ pub view Passage() {
       <figcaption role="status">
         if @interval is some(found) {
           <Lengths found={found}/>
-        } else if @evidence is not none {
+        } else if not crab_trench.is_in_conflict {
           <p>"Choose two different samples that are in use."</p>
         }
       </figcaption>
@@ -111,9 +113,9 @@ view YearLine() {
 // It's there even when it's empty, so that a screen reader hears it change.
 view Caution() {
   <div role="status">
-    if @evidence is none {
+    if crab_trench.is_in_conflict {
       <p class="caution conflict">"No dates fit this order, so the trench can’t answer."</p>
-    } else if stray.shown_rows.any(row => row.standing == :strained) {
+    } else if crab_trench.shown_rows.any(row => row.standing == :strained) {
       <p class="caution">"The trench is under strain, so these answers deserve less trust."</p>
     }
   </div>

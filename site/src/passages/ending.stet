@@ -1,11 +1,11 @@
 // The answer to the opening question, and an account of what the page simplifies.
 import icons { Icon }
+import ../parts/crab_trench
 import ../parts/words
 import ../rules/curve
 import ../rules/midden
 import ../rules/review
 import ../rules/stack
-import ./stray
 
 pub view Passage() {
   live finds = midden.trench()
@@ -15,7 +15,7 @@ pub view Passage() {
 
   <section id="ending" class="ending dark">
     <h2>"So when was that meal?"</h2>
-    if stray.is_in_conflict {
+    if crab_trench.is_in_conflict {
       <p class="no-answer">
         "No dates fit the order that the crab left, so that trench gives no answer."
       </p>

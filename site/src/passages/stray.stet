@@ -1,70 +1,17 @@
 // The fourth passage, in which one shell out of place strains the sequence or breaks it.
 import page
 import extra/sortable
+import ../parts/crab_trench
 import ../parts/layer { Layer, Trench }
 import ../parts/scrolling
 import ../parts/slider { Limits, Slider }
-import ../rules/midden { Find, Sample }
 import ../rules/review { Row }
 import ./verdict { Standing, Verdict }
 
 // Within these limits, all of the shell's possible years are on the trench's axis.
 const age_limits = Limits { least: 840, most: 1170 }
 
-pub table Scene | title: Str      | is_on_top: Bool | lab_age: Int {
-  undisturbed   | "Left on top"   | true            | Sample.stray.lab_age
-  burrow        | "Down a burrow" | false           | Sample.stray.lab_age
-  younger       | "A later shell" | false           | 840
-}
-
-fn Scene.finds(self) -> List<Find> {
-  shell = Find { sample: :stray, lab_age: @lab_age }
-  if @is_on_top { [shell] + midden.trench() } else { midden.trench() + [shell] }
-}
-
-var finds = Scene.undisturbed.finds()
-pub var set_aside: List<Sample> = []
-
-live board = sortable.board(
-  [@finds],
-  find => find.sample,
-  find => find.sample.title,
-  on.move: @finds = after_move(@finds, value),
-)
-
-// The dates follow a sample while it's held, so they always suit the order that's on the screen.
-pub live shown_finds = after_move(@finds, @board.planned)
-pub live shown_rows = review.review(@shown_finds, @set_aside)
-pub live is_in_conflict = @shown_rows.any(row => row.is_in_reason)
-
-live stray_age =
-  @finds.first_where(find => find.sample == :stray)?.lab_age else panic("no stray shell")
-
-fn show(scene: Scene) {
-  @finds = scene.finds()
-  @set_aside = []
-}
-
-fn set_stray_age(lab_age: Int) {
-  if edit @finds.first_where(find => find.sample == :stray) is some(shell) {
-    shell.lab_age = lab_age
-  }
-}
-
-fn set_used(sample: Sample, is_used: Bool) {
-  @set_aside.retain(other => other != sample)
-  if not is_used { @set_aside.push(sample) }
-}
-
-fn after_move(before: [Find], move: sortable.Move<Sample>?) -> List<Find> {
-  var after: List<Find> = before
-  if move is some(planned) { planned.apply(edit after, find => find.sample) }
-  after
-}
-
 pub view Passage() {
-  live is_moving = @board.is_pressed or @board.holding is not none
-
   <section id="stray" class="passage">
     <div class="story">
       <h2><small>"4 · The crab"</small>"One shell out of place"</h2>
@@ -76,15 +23,20 @@ pub view Passage() {
     <Controls/>
     <figure>
       <Trench>
-        <sortable.Column board={@board} index={0} class="layers" label="Samples, from the top down">
+        <sortable.Column
+          board={crab_trench.board}
+          index={0}
+          class="layers"
+          label="Samples, from the top down"
+        >
           view row(find) {
-            if @shown_rows.first_where(row => row.find == find) is some(row) {
-              <SampleRow row={row} keeps_height={@is_moving}/>
+            if crab_trench.shown_rows.first_where(row => row.find == find) is some(row) {
+              <SampleRow row={row} keeps_height={crab_trench.is_moving}/>
             }
           }
         </sortable.Column>
       </Trench>
-      <Verdict rows={@shown_rows}/>
+      <Verdict/>
     </figure>
   </section>
 }
@@ -123,7 +75,7 @@ view SampleRow(row: Row, keeps_height: Bool) {
           aria-label="Use {row.find.sample.title}"
           checked={row.standing != :set_aside}
           on.change={
-            set_used(row.find.sample, checked)
+            crab_trench.set_used(row.find.sample, checked)
             scrolling.stay_in_place("{@selector} .use")
           }
         />
@@ -135,32 +87,16 @@ view SampleRow(row: Row, keeps_height: Bool) {
 
 view Controls() {
   <div class="controls">
-    <Scenes/>
+    <crab_trench.Scenes/>
     <Slider
       label="Stray shell’s lab result"
-      shown="{@stray_age} years"
+      shown="{crab_trench.stray_age} years"
       limits={age_limits}
-      amount={@stray_age}
-      on.slide={set_stray_age(value)}
+      amount={crab_trench.stray_age}
+      on.slide={crab_trench.set_stray_age(value)}
     />
     <p class="hint">
       "Any sample can be moved. Untick “Use” to set one aside, as researchers do when they have good reason to think that it was disturbed."
     </p>
-  </div>
-}
-
-pub view Scenes(on.show) {
-  <div class="choices" role="group" aria-label="What happened to the stray shell">
-    for scene in Scene.all {
-      <button
-        aria-pressed={@finds == scene.finds() and @set_aside.is_empty()}
-        on.click={
-          show(scene)
-          on.show()
-        }
-      >
-        {scene.title}
-      </button>
-    }
   </div>
 }

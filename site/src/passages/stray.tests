@@ -2,6 +2,7 @@
 // other tests, and share these ways of reading it.
 import test_tabs { BrowserTab, css, open_tab }
 import ../reader { move_by_keys, press_scene }
+import ../rules/midden { Find, Sample }
 import ../rules/trench_checks
 
 with test_tabs

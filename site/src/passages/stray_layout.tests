@@ -1,7 +1,8 @@
 // What has to keep its size or its place in the fourth passage.
 import test_tabs { BrowserTab, css, open_tab, wait }
+import ../parts/crab_trench { Scene }
 import ../reader { open_touch_screen, press_scene }
-import ./stray { Scene, heading, order_shown, ranges }
+import ./stray { heading, order_shown, ranges }
 
 with test_tabs
 

@@ -1,4 +1,5 @@
 // What the fourth passage says about each sample, and about the trench as a whole.
+import ../parts/crab_trench
 import ../parts/words
 import ../rules/midden { Find }
 import ../rules/periods { Period }
@@ -50,25 +51,26 @@ fn way_out(rows: [Row]) -> Text {
   "Setting aside {words.listed(choices, "or")} would end the conflict."
 }
 
-pub view Verdict(rows: [Row]) {
-  live clash = rows.filter(row => row.is_in_reason).map(row => row.find)
-  live strained = finds_that_are(:strained, rows)
+pub view Verdict() {
+  live rows = crab_trench.shown_rows
+  live strained = finds_that_are(:strained, @rows)
 
   <figcaption
     class="verdict"
-    class.conflict={not @clash.is_empty()}
+    class.conflict={crab_trench.is_in_conflict}
     class.strain={not @strained.is_empty()}
     role="status"
   >
-    if not @clash.is_empty() {
+    if crab_trench.is_in_conflict {
+      clash = @rows.filter(row => row.is_in_reason).map(row => row.find)
       <h3>"Conflict: no dates fit this order"</h3>
-      <p>"{conflict_reason(@clash)} So there is no combined estimate. {way_out(rows)}"</p>
+      <p>"{conflict_reason(clash)} So there is no combined estimate. {way_out(@rows)}"</p>
     } else if not @strained.is_empty() {
       <h3>"The order holds, but only under strain"</h3>
       <p>
         "It squeezes {names(@strained)} into years that suit the lab’s results poorly. A squeezed range can look more exact, but it deserves less trust."
       </p>
-    } else if finds_that_are(:fitting, rows).size < 2 {
+    } else if finds_that_are(:fitting, @rows).size < 2 {
       <h3>"There is no order to use"</h3>
       <p>"It takes two samples for one to lie under another. Tick “Use” to bring some back."</p>
     } else {

@@ -28,6 +28,8 @@ pub data Row {
   is_way_out: Bool = false,
 }
 
+pub fn is_in_conflict(rows: [Row]) -> Bool { rows.any(row => row.is_in_reason) }
+
 // The samples that a conflict's reason names.
 spec fn named_in(rows: [Row]) -> List<Sample> {
   rows.filter(row => row.is_in_reason).map(row => row.find.sample)
@@ -42,6 +44,7 @@ pub fn review(finds: [Find], set_aside: [Sample]) -> List<Row> {
   claim never panics
   claim terminates
   claim result.size == finds.size and every depth, row in result { row.find == finds[depth] }
+  claim is_in_conflict(result) == not fits
 
   // Every sample in use has an estimate if the order fits, and none has one if it doesn't.
   claim every row in result {
