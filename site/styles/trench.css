@@ -2,7 +2,9 @@
 .layers { display: grid; gap: 0; margin: 0; padding: 0; list-style: none }
 .layers > li { display: block; margin: 0; padding: 0; border: 0; border-radius: 0; background: none }
 .layer, .trench-edge { display: grid; grid-template-columns: var(--soil-width) minmax(0, 1fr); gap: var(--soil-gap) }
-.layer { grid-template-rows: minmax(0, 1fr) }
+
+/* steady_row.stet sets the height, and only while a sample is held. */
+.layer { grid-template-rows: minmax(0, 1fr); height: var(--row-height, auto) }
 
 .trench-edge { font-size: .8rem; color: var(--soft-ink) }
 .trench-edge > span { padding-block: .2rem .5rem; font-weight: 600 }
@@ -35,7 +37,7 @@
 .token svg { width: 1.4rem; height: 1.4rem }
 
 .dates { display: flex; flex-direction: column; justify-content: space-between; overflow-y: clip; border-top: 1px solid var(--hairline) }
-.summary { display: flex; flex: none; flex-wrap: wrap; align-items: center; gap: 0 .6rem; min-height: 1.75rem; transform-origin: top left }
+.summary { display: flex; flex: none; flex-wrap: wrap; align-items: center; gap: 0 .6rem; min-height: 1.75rem; scale: var(--word-scale, none); transform-origin: top left }
 .ranges { margin: 0 auto 0 0; font-size: .85rem; font-variant-numeric: tabular-nums; color: var(--soft-ink) }
 .ranges span { white-space: nowrap }
 .ranges.combined { font-size: .95rem; font-weight: 700; color: var(--lagoon) }

@@ -18,20 +18,17 @@ fn icon_of(sample: Sample) -> icons.Drawing {
 }
 
 // With a `combined` estimate, the sample's own is only outlined. `notes` go beside the years, and
-// `marks` are laid over the strip. With a `height`, in pixels, the strip gives way to the words,
-// and `word_scale` is for words that still wouldn't fit.
+// `marks` are laid over the strip.
 pub view Layer(
   find: Find,
   combined: Estimate?,
-  height: F64? = none,
-  word_scale: F64 = 1.0,
   notes: view() = view() {},
   marks: view() = view() {},
 ) {
   live alone = find.alone()
 
-  <BareLayer find={find} height={height}>
-    <div class="summary" style.scale={if word_scale < 1.0 { "{word_scale}" } else { none }}>
+  <BareLayer find={find}>
+    <div class="summary">
       if combined is some(estimate) {
         <p class="ranges combined"><Ranges estimate={estimate}/></p>
       } else {
@@ -54,11 +51,8 @@ pub view Layer(
 }
 
 // The soil and its sample, with `children` where the years go.
-pub view BareLayer(find: Find, height: F64? = none, children: view()) {
-  <div
-    class="layer layer-{find.sample.name}"
-    style.height={if height is some(pixels) { "{pixels}px" } else { none }}
-  >
+pub view BareLayer(find: Find, children: view()) {
+  <div class="layer layer-{find.sample.name}">
     <div class="soil">
       <span class="token"><Icon name={icon_of(find.sample)}/></span>
       <div>

@@ -1,10 +1,10 @@
 // The fourth passage, in which one shell out of place strains the sequence or breaks it.
-import page
 import extra/sortable
 import ../parts/crab_trench
 import ../parts/layer { Layer, Trench }
 import ../parts/scrolling
 import ../parts/slider { Limits, Slider }
+import ../parts/steady_row { SteadyRow }
 import ../rules/review { Row }
 import ./verdict { Standing, Verdict }
 
@@ -31,7 +31,9 @@ pub view Passage() {
         >
           view row(find) {
             if crab_trench.shown_rows.first_where(row => row.find == find) is some(row) {
-              <SampleRow row={row} keeps_height={crab_trench.is_moving}/>
+              <SteadyRow row={row} keeps_height={crab_trench.is_moving}>
+                <SampleRow row={row}/>
+              </SteadyRow>
             }
           }
         </sortable.Column>
@@ -41,32 +43,8 @@ pub view Passage() {
   </section>
 }
 
-// A row keeps its height during a move. If it grew as its words wrapped, the pointer would be over
-// another place, and the held sample would jump back and forth.
-view SampleRow(row: Row, keeps_height: Bool) {
-  var height: F64? = none
-  var word_scale = 1.0
-  live selector = "#stray .layer-{row.find.sample.name}"
-
-  task measure {
-    restart on keeps_height
-
-    @height = if keeps_height { page.rect(@selector)?.height } else { none }
-  }
-
-  // Words that outgrow the whole row are shrunk until the drop, so that none is cut off.
-  task fit_words {
-    restart on row, @height
-
-    @word_scale = 1.0
-    if @height is none { return }
-    await next_draw()
-    (some(room), some(words)) =
-      (page.rect("{@selector} .dates"), page.rect("{@selector} .summary")) else return
-    @word_scale = min(room.height / words.height, 1.0)
-  }
-
-  <Layer find={row.find} combined={row.combined} height={@height} word_scale={@word_scale}>
+view SampleRow(row: Row) {
+  <Layer find={row.find} combined={row.combined}>
     view notes() {
       <Standing row={row}/>
       <label class="use">
@@ -76,7 +54,7 @@ view SampleRow(row: Row, keeps_height: Bool) {
           checked={row.standing != :set_aside}
           on.change={
             crab_trench.set_used(row.find.sample, checked)
-            scrolling.stay_in_place("{@selector} .use")
+            scrolling.stay_in_place("#stray .layer-{row.find.sample.name} .use")
           }
         />
         "Use"
