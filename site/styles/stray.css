@@ -14,7 +14,7 @@
 #stray .summary { position: relative; padding-right: var(--use-room); --use-room: 3.2rem }
 .use { position: absolute; top: .3rem; right: 0; display: flex; align-items: center; gap: .3rem; font-size: .8rem; color: var(--soft-ink) }
 .use input { margin: 0 }
-.shift { font-size: .8rem; font-weight: 600; color: var(--caution) }
+.push { font-size: .8rem; font-weight: 600; color: var(--caution) }
 .hint { margin: 0; font-size: .9rem; line-height: 1.5; color: var(--soft-ink) }
 
 .verdict { --tone: var(--lagoon); padding: .7rem 1rem; border-radius: 10px; background: color-mix(in srgb, var(--tone) 11%, transparent) }

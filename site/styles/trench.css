@@ -11,12 +11,12 @@
 .legend { display: flex; flex-wrap: wrap; align-content: start; justify-content: end; gap: 0 1rem; margin: .2rem 0 0 }
 .legend svg { display: inline-block; width: .8rem; height: .8rem; margin-right: .3rem; overflow: visible; vertical-align: -.05rem }
 
-.layer-stray { --earth: #6b6036; --shift: 190px }
-.layer-coconut { --earth: #6a4f36; --shift: 0 }
-.layer-pearl { --earth: #86623d; --shift: 70px; --flip: -1 }
-.layer-candlenut { --earth: #57504b; --shift: 150px }
-.layer-clam { --earth: #7c4f32; --shift: 30px; --flip: -1 }
-.layer-charcoal { --earth: #3f342e; --shift: 110px }
+.layer-stray { --earth: #6b6036; --pattern-shift: 190px }
+.layer-coconut { --earth: #6a4f36; --pattern-shift: 0 }
+.layer-pearl { --earth: #86623d; --pattern-shift: 70px; --flip: -1 }
+.layer-candlenut { --earth: #57504b; --pattern-shift: 150px }
+.layer-clam { --earth: #7c4f32; --pattern-shift: 30px; --flip: -1 }
+.layer-charcoal { --earth: #3f342e; --pattern-shift: 110px }
 
 .soil { position: relative; isolation: isolate; display: flex; align-items: center; gap: .65rem; padding: .5rem .8rem; color: #fffaf0 }
 .soil h4 { margin: 0; font: 700 .95rem/1.2 var(--font-sans); color: inherit }
@@ -28,7 +28,7 @@
   position: absolute;
   inset: -8px 0 0;
   z-index: -1;
-  background: var(--earth) url(/shell-hash.svg) var(--shift) var(--shift);
+  background: var(--earth) url(/shell-hash.svg) var(--pattern-shift) var(--pattern-shift);
   scale: var(--flip, 1) 1;
   clip-path: polygon(0 5px, 12% 2px, 27% 1px, 41% 5px, 55% 7px, 70% 4px, 86% 0, 100% 3px, 100% 100%, 0 100%);
 }

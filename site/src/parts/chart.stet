@@ -13,6 +13,10 @@ const ages = Axis { low: 100, high: 1250, tick: 200 }
 const whole_curve = Period { first: curve.first_year, last: curve.last_year }
 const bell_width = 55.0
 
+// Under this age, the band meets the curve in about the right third of the chart. In a narrow chart
+// the handle would hide that, so it goes to the left.
+const low_age = 420
+
 // For a corrected measurement, its age before the correction and a sample that it should match.
 pub data Comparison { lab_age: Int, name: Text, estimate: Estimate }
 
@@ -36,7 +40,7 @@ pub view Chart(
       if comparison is some(other) { <Correction from={other.lab_age} to={measurement.age}/> }
       <div
         class="handle"
-        class.low={measurement.age < 420}
+        class.low={measurement.age < low_age}
         style.bottom="{ages.percent(measurement.age)}%"
       >
         <span><Icon name={icons.chevrons_up_down}/>{words.reading(measurement)}</span>

@@ -4,6 +4,7 @@ import ../parts/crab_trench
 import ../parts/drag_field { DragField }
 import ../parts/layer { BareLayer, Key, Trench }
 import ../parts/period_list { PeriodList }
+import ../parts/row_notes { Badge }
 import ../parts/scrolling
 import ../parts/shapes { Axis }
 import ../parts/slider { Limits, Slider }
@@ -12,7 +13,6 @@ import ../parts/words
 import ../rules/midden { Sample }
 import ../rules/questions { Interval }
 import ../rules/review { Row }
-import ./verdict { Badge }
 
 const year_limits = Limits { least: layer.years.low, most: layer.years.high }
 const length_axis = Axis { low: 0, high: 300, tick: 50 }

@@ -4,6 +4,7 @@ import ../reader {
   carry_by_keys, carry_shell_by_mouse, move_by_keys, open_touch_screen, press_scene,
 }
 import ../rules/midden { Sample }
+import ../rules/trench_checks { first_year_shown, last_year_shown, longest_shown }
 import ./stray { badges, heading, pushes, ranges }
 
 with test_tabs
@@ -396,4 +397,9 @@ test "a button stays under the finger, though pressing it changes the height of 
     wait(50ms)
     expect tab.bounding_box(css("#asking .choices")).y.is_near(before, 1.0)
   }
+}
+
+test "the answers are checked over the whole of the page's own axes" {
+  expect year_limits == Limits { least: first_year_shown, most: last_year_shown }
+  expect length_axis.high == longest_shown
 }

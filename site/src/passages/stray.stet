@@ -2,11 +2,12 @@
 import extra/sortable
 import ../parts/crab_trench
 import ../parts/layer { Layer, Trench }
+import ../parts/row_notes { Badge, Push }
 import ../parts/scrolling
 import ../parts/slider { Limits, Slider }
 import ../parts/steady_row { SteadyRow }
 import ../rules/review { Row }
-import ./verdict { Standing, Verdict }
+import ./verdict { Verdict }
 
 // Within these limits, all of the shell's possible years are on the trench's axis.
 const age_limits = Limits { least: 840, most: 1170 }
@@ -46,7 +47,8 @@ pub view Passage() {
 view SampleRow(row: Row) {
   <Layer find={row.find} combined={row.combined}>
     view notes() {
-      <Standing row={row}/>
+      <Push row={row}/>
+      <Badge standing={row.standing}/>
       <label class="use">
         <input
           type="checkbox"

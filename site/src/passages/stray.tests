@@ -19,7 +19,7 @@ fn notes(tab: BrowserTab, kind: Str) -> List<Text> {
   )
 }
 
-pub fn pushes(tab: BrowserTab) -> List<Text> { notes(tab, ".shift") }
+pub fn pushes(tab: BrowserTab) -> List<Text> { notes(tab, ".push") }
 
 pub fn badges(tab: BrowserTab) -> List<Text> { notes(tab, ".badge") }
 
@@ -38,7 +38,7 @@ test "on top, the stray shell agrees with the layers" {
   tab = open_tab("/")
   expect heading(tab) == "The layers and the lab agree"
   expect ranges(tab)[0] == "AD 1412–1442" and ranges(tab)[1..] == undisturbed_ranges
-  expect tab.count(css("#stray .badge, #stray .shift")) == 0
+  expect tab.count(css("#stray .badge, #stray .push")) == 0
 }
 
 test "down a burrow, it strains the sequence and pushes the other dates later" {
@@ -64,7 +64,7 @@ test "halfway down, it pushes the layers under it earlier" {
   tab = open_tab("/")
   move_by_keys(tab, :stray, 2)
   expect ranges(tab)[3] == "AD 1286–1304 or 1324–1327"
-  expect tab.texts(css("#stray .shift")) == ["Pushed 43 years earlier", "Pushed 19 years earlier"]
+  expect tab.texts(css("#stray .push")) == ["Pushed 43 years earlier", "Pushed 19 years earlier"]
 }
 
 test "a sample is pushed only once it has moved ten whole years, and then to the nearest year" {
@@ -92,7 +92,7 @@ test "a sample whose two periods stay put, and about as likely as before, isn't 
 
   // The shell only takes the charcoal's two periods from 47% and 48% to 49% and 46%.
   expect ranges(tab)[5] == "AD 1251–1274 or 1354–1381"
-  expect tab.texts(css("#stray .shift")) == []
+  expect tab.texts(css("#stray .push")) == []
 }
 
 test "a shell that's old enough belongs at the bottom, and not on top" {

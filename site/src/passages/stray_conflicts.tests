@@ -15,7 +15,7 @@ const stray_is_way_out = "Setting aside the stray shell would end the conflict."
 
 test "a conflict is reported with its reason, and nothing combined is written or drawn" {
   tab = open_tab("/")
-  combined = css("#stray .combined, #stray .years:not(.alone), #stray .shift")
+  combined = css("#stray .combined, #stray .years:not(.alone), #stray .push")
   expect tab.count(combined) == 12
   press_scene(tab, "A later shell")
   expect heading(tab) == "Conflict: no dates fit this order"

@@ -37,7 +37,7 @@ fn expect_shown(tab: BrowserTab, row: Row) {
   expect hills.words().list().filter(step => step.ends_with(",0")).join(" ")
     == shown.map(period => "M{period.first},0 L{period.last + 1},0").join(" ")
 
-  expect tab.texts(css("{within} .shift")).join("") == match row.push {
+  expect tab.texts(css("{within} .push")).join("") == match row.push {
     some(years) if years > 0 => "Pushed {years} years later"
     some(years) => "Pushed {years.abs()} years earlier"
     none => ""

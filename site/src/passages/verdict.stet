@@ -1,29 +1,11 @@
-// What the fourth passage says about each sample, and about the trench as a whole.
+// What the fourth passage says about the crab's trench as a whole.
 import ../parts/crab_trench
 import ../parts/words
 import ../rules/midden { Find }
 import ../rules/periods { Period }
-import ../rules/review { Row }
+import ../rules/review { Row, Standing }
 
-pub view Standing(row: Row) {
-  if row.push is some(years) {
-    <span class="shift">
-      if years > 0 { "Pushed {years} years later" } else { "Pushed {-years} years earlier" }
-    </span>
-  }
-  <Badge standing={row.standing}/>
-}
-
-pub view Badge(standing: review.Standing) {
-  match standing {
-    :strained => <span class="badge warning">"Strained"</span>
-    :clashing => <span class="badge danger">"In conflict"</span>
-    :set_aside => <span class="badge">"Set aside"</span>
-    :fitting | :undated => {}
-  }
-}
-
-fn finds_that_are(standing: review.Standing, rows: [Row]) -> List<Find> {
+fn finds_that_are(standing: Standing, rows: [Row]) -> List<Find> {
   rows.filter(row => row.standing == standing).map(row => row.find)
 }
 

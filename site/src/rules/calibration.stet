@@ -10,7 +10,8 @@ pub const widest_miss = 3.0
 // A radiocarbon age and its standard error, both in radiocarbon years.
 pub data Measurement { age: Int, error: Int }
 
-// The weight of each year for one sample, and the periods that are reported for it.
+// The weight of each year, and the periods that are reported. The years are calendar years for a
+// sample's date, and lengths in years for the time between two samples.
 pub data Estimate { weights: Weights, periods: List<Period> }
 
 // Takes off the years that seawater adds to a shell. Doubt about them adds to the lab's own.
@@ -58,7 +59,7 @@ pub fn calibrate(measurement: Measurement, against: Curve = :wiggly) -> Estimate
   Estimate { periods: periods.periods_of(periods.keep_likely(weights)), weights }
 }
 
-// The chance that the sample's year is in this period, as a whole percentage.
+// The chance that the true year or length is in this period, as a whole percentage.
 pub fn Estimate.percent_in(self, period: Period) -> Int {
   // It's within half a point of the exact share.
   claim (result * @weights.sum() - 100 * @weights[period.first..period.last + 1].sum()).abs() * 2

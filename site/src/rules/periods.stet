@@ -1,11 +1,13 @@
-// Turns the weight of each calendar year into the periods that the page reports.
+// Turns the weight of each year into the periods that the page reports. Here a "year" is either a
+// calendar year or a length in years, since both are reported by the same rules.
 
 pub const max_weight = 1_000_000_000
 
 // How likely a year is, compared with the others in its list. Zero rules the year out.
 pub type Weight = Int where 0 <= it <= max_weight
 
-// The weight of each year. A year's position in the list is its number, so AD 1300 is at 1300.
+// The weight of each year. A year's position in the list is its number, so AD 1300 is at 1300, and
+// a length of 40 years is at 40.
 pub type Weights = List<Weight>
 
 // A run of whole years, which includes both of its ends.

@@ -11,6 +11,12 @@ import ./stack
 pub const least_age = 840
 pub const most_age = 1170
 
+// The ends of the trench's axis of years, and the far end of the axis of lengths. The page's tests
+// check that all of these limits are its own.
+pub const first_year_shown = 1200
+pub const last_year_shown = 1500
+pub const longest_shown = 300
+
 // Every order of every choice of these finds.
 pub fn stacks_of(finds: [Find]) -> List<List<Find>> {
   var stacks: List<List<Find>> = [[]]
@@ -133,7 +139,7 @@ pub fn fault_in_answers(finds: [Find], rows: [Row]) -> Text? {
       name = "From {find.sample.title} to {finds[higher].sample.title}"
       found = evidence.interval(find.sample, finds[higher].sample) else return "{name}: no length"
       lengths = found.lengths.weights
-      if lengths.size > 300 { return "{name}: a length is off the axis" }
+      if lengths.size > longest_shown { return "{name}: a length is off the axis" }
 
       // However the two samples' years depend on each other, their averages are this far apart.
       apart = mean(hills[higher]) - mean(hills[deeper])
@@ -148,7 +154,7 @@ pub fn fault_in_answers(finds: [Find], rows: [Row]) -> Text? {
 fn fault_in_chances(evidence: Evidence, find: Find, hill: [Weight]) -> Text? {
   name = find.sample.title
   total = F64(hill.sum())
-  for year in 1200..=1500 by 25 {
+  for year in first_year_shown..=last_year_shown by 25 {
     shaded = 100.0 * F64(hill[..year].sum()) / total
     chance = evidence.chance_before(find.sample, year) else return "{name} has no chance"
     is_right = match chance {
