@@ -1,12 +1,27 @@
+/* Each sheet has one part of the page, and ends with what changes for it in a narrower window.
+   The widths are in rem, so a reader who enlarges the text gets the narrower layouts sooner.
+
+     over 60rem    Two columns, with a passage's story and controls beside its figure.
+     up to 60rem   One column.
+     up to 40rem   The soil is narrow, with each sample's name under its picture.
+     up to 34rem   Periods are listed down the page, and a chart labels fewer years.
+     under 20rem   The soil goes above the years. It takes enlarged text to make a phone this narrow.
+
+   Two columns can be tight too. Up to 75rem, a chart's handle moves out of the curve's way, and up
+   to 70rem, the notes in the crab's trench go under the years.
+
+   The order of the imports matters, since the later of two equally specific rules wins. So Stet's
+   look comes first, a shared part comes before the passages that use it, and print.css is last. */
 @import "stet/look";
 @import "./styles/opening.css";
 @import "./styles/passage.css";
 @import "./styles/chart.css";
 @import "./styles/trench.css";
+@import "./styles/summary.css";
+@import "./styles/guesses.css";
 @import "./styles/stray.css";
 @import "./styles/asking.css";
 @import "./styles/ending.css";
-@import "./styles/large_text.css";
 @import "./styles/print.css";
 
 @palette { color: #0b7480; gray: warm }

@@ -4,10 +4,6 @@
 .whole, .key-later { fill: var(--lagoon); fill-opacity: .16; stroke: var(--lagoon) }
 .before, .key-before { fill: var(--lagoon) }
 
-.chance { margin: 0; font-size: .85rem; font-variant-numeric: tabular-nums; white-space: nowrap; color: var(--soft-ink) }
-.chance b { font-size: .95rem; color: var(--lagoon) }
-#asking .badge { margin-left: auto }
-
 /* The line is dragged in a field that lies over the years of every layer. */
 .crossed { position: relative; padding-top: 2.1rem; user-select: none }
 .crossed .field { position: absolute; inset: 0 0 0 calc(var(--soil-width) + var(--soil-gap)); height: auto; cursor: ew-resize }
@@ -29,10 +25,6 @@
   font: 700 .8rem/1 var(--font-sans);
 }
 
-/* The line passes behind a row's words. */
-.crossed .summary > * { z-index: 1; pointer-events: none }
-.crossed .chance { background: var(--sheet) }
-
 .caution { --tone: var(--caution); margin: .4rem 0 0; padding: .7rem 1rem; border-radius: 10px; background: color-mix(in srgb, var(--tone) 11%, transparent); color: var(--tone); font-weight: 600 }
 .caution.conflict { --tone: var(--alarm) }
 
@@ -46,13 +38,7 @@
   #asking [role=status] + h3 { margin-block: 1.2rem .5rem }
 }
 
-@media (max-width: 60rem) {
-  .crossed .chance { background: var(--sand) }
-}
-
-@media (max-width: 40rem) {
-  #asking .summary { flex-flow: column; align-items: start }
-  .chance { font-size: .78rem }
-  .chance b { font-size: .85rem }
-  #asking .badge { margin-left: 0 }
+@media (width < 20rem) {
+  .lengths .year-labels span:nth-child(even) { display: none }
+  .crossed .soil { z-index: 1; pointer-events: none }
 }

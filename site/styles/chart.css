@@ -82,10 +82,16 @@
 .outline, .key-outline { fill: var(--driftwood); fill-opacity: .16; stroke: var(--driftwood); stroke-dasharray: 3 3 }
 
 /* Low down in a narrow chart, the handle would hide the part of the curve that the band meets. */
-@media (max-width: 75rem) {
+@media (width <= 75rem) {
   .handle.low { justify-content: start; padding-left: 7% }
 }
 
-@media (max-width: 34rem) {
+@media (width <= 34rem) {
   .chart .year-labels span:nth-child(even) { display: none }
+}
+
+@media (width < 20rem) {
+  .chart .year-labels span:not(:nth-child(4n + 1)) { display: none }
+  .correction { text-align: right }
+  .correction .amount { right: .6rem }
 }

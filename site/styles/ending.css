@@ -17,3 +17,7 @@
 .method summary { width: fit-content; margin: auto; color: #8fe0dc }
 .method summary:focus-visible { outline-color: currentColor }
 .method li { margin-top: .6rem }
+
+@media (width < 20rem) {
+  .answer strong { white-space: normal }
+}

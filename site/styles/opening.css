@@ -11,8 +11,12 @@
 }
 
 /* On a narrow screen the island goes under the words. */
-@media (max-width: 60rem) {
+@media (width <= 60rem) {
   .opening hgroup { max-width: 44rem; padding-bottom: 10.5rem }
   .opening p { max-width: 35rem }
   .opening::before { background-position: right -530px bottom; background-size: auto 180px }
+}
+
+@media (width < 20rem) {
+  .opening em { white-space: normal }
 }

@@ -27,6 +27,7 @@
 .controls { grid-area: controls; display: grid; gap: .9rem; align-content: start }
 .choices { display: flex; flex-wrap: wrap; gap: .4rem }
 .choices [aria-pressed="true"] { background: var(--ink); border-color: var(--ink); color: var(--sand) }
+.hint { margin: 0; font-size: .9rem; line-height: 1.5; color: var(--soft-ink) }
 
 .slider { gap: .15rem }
 .slider span { display: flex; justify-content: space-between; gap: .5rem }
@@ -58,7 +59,7 @@
 
 /* In one column, the controls go above whatever changes height as they're used, which would
    otherwise move a slider from under the finger. */
-@media (max-width: 60rem) {
+@media (width <= 60rem) {
   .passage { display: flex; flex-direction: column; max-width: 44rem; padding-bottom: 2.5rem }
   .passage figure { display: contents }
   .controls { order: 1 }
@@ -66,8 +67,14 @@
   .passage figcaption { order: 2; margin: 0 }
 }
 
-@media (max-width: 34rem) {
+@media (width <= 34rem) {
   .periods { display: grid; gap: .15rem }
   .period { display: flex; justify-content: space-between; align-items: baseline }
   .gap { width: auto }
+}
+
+@media (width < 20rem) {
+  .story h2 { font-size: 1.5rem }
+  .slider span { flex-direction: column; gap: 0 }
+  .period { flex-wrap: wrap; column-gap: .5rem }
 }

@@ -37,30 +37,30 @@
 .token svg { width: 1.4rem; height: 1.4rem }
 
 .dates { display: flex; flex-direction: column; justify-content: space-between; overflow-y: clip; border-top: 1px solid var(--hairline) }
-.summary { display: flex; flex: none; flex-wrap: wrap; align-items: center; gap: 0 .6rem; min-height: 1.75rem; scale: var(--word-scale, none); transform-origin: top left }
-.ranges { margin: 0 auto 0 0; font-size: .85rem; font-variant-numeric: tabular-nums; color: var(--soft-ink) }
-.ranges span { white-space: nowrap }
-.ranges.combined { font-size: .95rem; font-weight: 700; color: var(--lagoon) }
 .years { position: relative; height: 3.2rem; min-height: 0 }
 .years .hills { transition: fill .4s }
 .years.alone .hills, .key-alone { fill: var(--driftwood) }
 
-.guesses { display: grid; gap: .7rem; padding-top: 1rem; border-top: 1px solid var(--hairline) }
-.guesses p { margin: 0; font-size: .95rem; line-height: 1.5 }
-
-.dot { position: absolute; width: 6px; height: 6px; border: 1px solid var(--sheet); border-radius: 50%; background: var(--ink); translate: -50% 0 }
-.pin { --tone: var(--ink); position: absolute; inset-block: 0; border-left: 2px solid var(--tone); transition: left .25s }
-.pin.too-young { --tone: var(--alarm) }
-.pin b { position: absolute; top: 0; left: 0; padding: 0 .35rem; border-radius: 4px; background: var(--tone); color: var(--sheet); font-size: .75rem; white-space: nowrap }
-
-@media (max-width: 40rem) {
+@media (width <= 40rem) {
   .trench { --soil-width: 5.6rem; --soil-gap: .8rem }
   .soil { flex-direction: column; justify-content: center; gap: .2rem; padding: .4rem .15rem .7rem; text-align: center }
   .soil h4 { font-size: .78rem }
   .soil small { display: block; font-size: .68rem }
-  .summary { align-content: start; min-height: 2.9rem; padding-top: .2rem }
-  .ranges { font-size: .78rem }
   .token { width: 1.9rem; height: 1.9rem }
   .token svg { width: 1.1rem; height: 1.1rem }
   .trench .year-labels span:nth-child(even) { display: none }
+}
+
+/* There's no room for the soil beside the years, so it goes above them. */
+@media (width < 20rem) {
+  .trench { --soil-width: 0px; --soil-gap: 0px; padding-left: .5rem }
+  .layer, .trench-edge { grid-template-columns: minmax(0, 1fr) }
+  .layer { grid-template-rows: auto minmax(0, 1fr) }
+  .trench-edge .year-labels { order: -1 }
+  .legend { justify-content: start; margin: 0 0 .4rem }
+  .soil { flex-direction: row; justify-content: start; gap: .4rem; padding: .5rem .4rem .3rem; text-align: left }
+  .soil::before { inset: 0 }
+
+  /* Without a space, the hills would seem to belong to the soil under them. */
+  .layer { padding-top: .9rem }
 }
