@@ -2,9 +2,8 @@
 .layers { display: grid; gap: 0; margin: 0; padding: 0; list-style: none }
 .layers > li { display: block; margin: 0; padding: 0; border: 0; border-radius: 0; background: none }
 .layer, .trench-edge { display: grid; grid-template-columns: var(--soil-width) minmax(0, 1fr); gap: var(--soil-gap) }
-
-/* steady_row.stet sets the height, and only while a sample is held. */
-.layer { grid-template-rows: minmax(0, 1fr); height: var(--row-height, auto) }
+.layer { grid-template-rows: minmax(0, 1fr) }
+.steady-row > .layer { height: 100% }
 
 .trench-edge { font-size: .8rem; color: var(--soft-ink) }
 .trench-edge > span { padding-block: .2rem .5rem; font-weight: 600 }

@@ -3,8 +3,8 @@
 import page
 import ../rules/review { Row }
 
-// `children` is the row's layer, whose styles read the two properties that are set here. Its hills
-// give way to its words first.
+// `children` is the row's layer, which fills the height that's set here. Its hills give way to its
+// words first.
 pub view SteadyRow(row: Row, keeps_height: Bool, children: view()) {
   var height: F64? = none
   var word_scale = 1.0
@@ -30,7 +30,7 @@ pub view SteadyRow(row: Row, keeps_height: Bool, children: view()) {
 
   <div
     class="steady-row"
-    style.--row-height={if @height is some(pixels) { "{pixels}px" } else { none }}
+    style.height={if @height is some(pixels) { "{pixels}px" } else { none }}
     style.--word-scale={if @word_scale < 1.0 { "{@word_scale}" } else { none }}
   >
     children()
