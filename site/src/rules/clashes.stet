@@ -62,6 +62,8 @@ pub fn conflict_in(finds: [Find]) -> Conflict {
 
   layers = stack.deepest_first(finds)
   proof members_are_found(finds)
+
+  // Any dates suit a group of no samples, so that can't be the reason.
   prove are_dates_among(finds, [], List.filled(finds.size, 0))
   Conflict {
     marked: clashing_samples(finds, layers),
@@ -121,7 +123,6 @@ fn highest_clashing_group(finds: [Find], layers: [Weights]) -> List<Sample> {
   claim if is_conflict { is_clashing_group(finds, result) }
 
   var suspects = finds.map(find => find.sample)
-  proof all_are_chosen(finds, suspects)
   if fit_among(finds, layers, suspects) { return [] }
   for depth in reverse 0..finds.size {
     invariant every suspect in suspects {
@@ -183,7 +184,6 @@ fn earliest_dates_among(finds: [Find], layers: [Weights], chosen: [Sample]) -> L
 
   var years = List.filled(finds.size, 0), floor: Size = 0
   for depth in reverse 0..finds.size {
-    invariant years.size == finds.size
     invariant every deeper in depth..finds.size {
       years[deeper] <= floor
         and if chosen.has(finds[deeper].sample) {

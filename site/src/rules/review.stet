@@ -28,7 +28,11 @@ pub data Row {
   is_way_out: Bool = false,
 }
 
-pub fn is_in_conflict(rows: [Row]) -> Bool { rows.any(row => row.is_in_reason) }
+pub fn is_in_conflict(rows: [Row]) -> Bool {
+  claim result == not named_in(rows).is_empty()
+
+  rows.any(row => row.is_in_reason)
+}
 
 // The samples that a conflict's reason names.
 spec fn named_in(rows: [Row]) -> List<Sample> {
@@ -44,7 +48,6 @@ pub fn review(finds: [Find], set_aside: [Sample]) -> List<Row> {
   claim never panics
   claim terminates
   claim result.size == finds.size and every depth, row in result { row.find == finds[depth] }
-  claim is_in_conflict(result) == not fits
 
   // Every sample in use has an estimate if the order fits, and none has one if it doesn't.
   claim every row in result {
@@ -94,6 +97,7 @@ pub fn review(finds: [Find], set_aside: [Sample]) -> List<Row> {
 
   // A conflict always has a reason. Its samples can't be in order, but could be without any one.
   claim fits == named_in(result).is_empty()
+  claim is_in_conflict(result) == not fits
   claim fits or not clashes.can_be_ordered_among(in_play, named_in(result))
   claim every blamed in named_in(result) {
     clashes.can_be_ordered_among(in_play, named_in(result).filter(sample => sample != blamed))
@@ -120,12 +124,17 @@ pub fn review(finds: [Find], set_aside: [Sample]) -> List<Row> {
 }
 
 fn conflict_rows(finds: [Find], set_aside: [Sample], conflict: Conflict) -> List<Row> {
-  proved require every sample in conflict.reason {
+  proved require every sample in conflict.marked + conflict.reason + conflict.ways_out {
     not set_aside.has(sample) and any find in finds { find.sample == sample }
   }
 
   claim every sample in conflict.reason { named_in(result).has(sample) }
   claim every sample in named_in(result) { conflict.reason.has(sample) }
+  claim every row in result {
+    (row.standing == :clashing) == conflict.marked.has(row.find.sample)
+  }
+
+  claim every row in result { row.is_way_out == conflict.ways_out.has(row.find.sample) }
 
   finds.map(find => {
     if set_aside.has(find.sample) { return Row { find, standing: :set_aside } }

@@ -63,8 +63,3 @@ proof fn fewer_fit_too(finds: [Find], more: [Sample], fewer: [Sample]) {
   require every sample in fewer { more.has(sample) }
   claim if can_be_ordered_among(finds, more) { can_be_ordered_among(finds, fewer) }
 }
-
-proof fn all_are_chosen(finds: [Find], chosen: [Sample]) {
-  require every find in finds { chosen.has(find.sample) }
-  claim can_be_ordered_among(finds, chosen) == stack.can_be_ordered(finds)
-}
